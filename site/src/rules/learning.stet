@@ -1,0 +1,109 @@
+// Grows a decision tree from a history of examples. The history is the only input, so identical
+// histories give identical habits.
+import ./habits { Habit, Habits }
+import ./situation { Care, Example, Question, Situation }
+
+// A habit is taught if it cites at least one example, and every one that it cites shows its care.
+pub spec fn is_taught_by(habit: Habit, history: [Example]) -> Bool {
+  habit.sources.size > 0 and every source in habit.sources {
+    0 <= source < history.size and history[source].care == habit.care
+  }
+}
+
+spec fn is_last_word(history: [Example], at: Int) -> Bool {
+  0 <= at < history.size
+    and every later in at + 1..history.size { history[later].situation != history[at].situation }
+}
+
+pub fn learn(history: [Example]) -> Habits {
+  require history.size > 0
+
+  // A sock never makes a habit up, even for a situation that it has never been in.
+  claim every situation: Situation { is_taught_by(result.habit_for(situation), history) }
+
+  // In a situation that it has been in, it does what was last done for it there.
+  claim every at in 0..history.size {
+    if is_last_word(history, at) {
+      result.habit_for(history[at].situation).care == history[at].care
+    }
+  }
+
+  grow(history, last_words(history))
+}
+
+// A newer example replaces an older one from exactly the same situation, so a sock can always be
+// taught out of a mistake. These are the positions of the examples that still count.
+pub fn last_words(history: [Example]) -> List<Int> {
+  claim every at: Int { result.has(at) == is_last_word(history, at) }
+
+  var kept = List<Int>()
+  for at, example in history {
+    invariant every earlier: Int {
+      kept.has(earlier) == (earlier < at and is_last_word(history, earlier))
+    }
+
+    if not history[at + 1..].any(later => later.situation == example.situation) { kept.push(at) }
+  }
+
+  kept
+}
+
+// Splits a group of examples by one question after another, until those in each part agree.
+fn grow(history: [Example], group: [Int]) -> Habits {
+  proved require group.size > 0
+  proved require every at in group { is_last_word(history, at) }
+  claim every situation: Situation { is_taught_by(result.habit_for(situation), history) }
+  claim every at in group {
+    result.habit_for(history[at].situation).care == history[at].care
+  }
+
+  claim terminates
+  decreases group.size
+
+  care = history[group[0]].care
+  if group.all(at => history[at].care == care) { return :leaf(Habit { care, sources: group }) }
+
+  best = best_split(history, group)
+  prove best is not none
+  split = best else panic("some question tells any two situations apart")
+  :fork(split.question, grow(history, split.yes), grow(history, split.no))
+}
+
+data Split { question: Question, yes: List<Int>, no: List<Int> }
+
+fn split_by(question: Question, history: [Example], group: [Int]) -> Split {
+  claim result.yes.size + result.no.size == group.size
+
+  Split {
+    question,
+    yes: group.filter(at => history[at].situation.answers(question)),
+    no: group.filter(at => not history[at].situation.answers(question)),
+  }
+}
+
+fn best_split(history: [Example], group: [Int]) -> Split? {
+  claim if result is some(split) { split.yes.size < group.size and split.no.size < group.size }
+  claim if result is none {
+    every at in group { history[at].situation == history[group[0]].situation }
+  }
+
+  Question.all
+    .map(question => split_by(question, history, group))
+    .filter(split => split.yes.size > 0 and split.no.size > 0)
+    .min_by(split => muddle(history, split))
+}
+
+// Gini impurity, weighted by size. It's worked out in whole numbers and divided just once, so that
+// equally good questions tie exactly, on any machine.
+fn muddle(history: [Example], split: Split) -> Int {
+  (yes, no) = (split.yes, split.no)
+  weighted = disagreements(history, yes) * no.size + disagreements(history, no) * yes.size
+  weighted * 1_000_000_000 / (yes.size * no.size)
+}
+
+fn disagreements(history: [Example], group: [Int]) -> Int {
+  Care.all.sum(care => {
+    agreeing = group.count(at => history[at].care == care)
+    agreeing * (group.size - agreeing)
+  })
+}

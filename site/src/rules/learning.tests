@@ -1,0 +1,54 @@
+import ./habits { Answer }
+import ./needs { need_in }
+import ./situation { Signal, all_situations }
+
+fn example(signal: Signal, care: Care, has_cat: Bool = false) -> Example {
+  Example { situation: Situation { signal, has_cat }, care }
+}
+
+fn leaf(care: Care, sources: [Int]) -> Habits { :leaf(Habit { care, sources }) }
+
+test "one example becomes a habit for everything, even if it's of doing nothing" {
+  expect learn([example(:crying, :nothing)]) == leaf(:nothing, [0])
+}
+
+test "a coincidence is learned as a rule, until an example tells the two apart" {
+  var history: List<Example> = [example(:crying, :cuddle, has_cat: true), example(:yawning, :play)]
+  expect learn(history) == :fork(:cat, leaf(:cuddle, [0]), leaf(:play, [1]))
+
+  history.push(example(:yawning, :play, has_cat: true))
+  expect learn(history) == :fork(:crying, leaf(:cuddle, [0]), leaf(:play, [1, 2]))
+}
+
+test "a newer example replaces older ones from the same situation" {
+  history = [example(:crying, :feed), example(:crying, :feed), example(:crying, :cuddle)]
+  expect learn(history) == leaf(:cuddle, [2])
+}
+
+test "a sock that has seen everything done well ignores the cat" {
+  habits =
+    learn(all_situations.map(situation => Example { situation, care: need_in(situation).care }))
+  for situation in all_situations {
+    expect habits.habit_for(situation).care == need_in(situation).care
+    expect not habits.reasons_for(situation).any(reason => reason.question == :cat)
+  }
+}
+
+fn fits(situation: Situation, reasons: [Answer]) -> Bool {
+  reasons.all(reason => situation.answers(reason.question) == reason.is_yes)
+}
+
+test "a habit cites exactly the examples that fit its reasons and haven't been replaced" (
+  history: List<Example>,
+  situation: Situation,
+) {
+  if history.is_empty() { return }
+  var latest = Map<Situation, Int>()
+  for at, seen in history { latest[seen.situation] = at }
+
+  habits = learn(history)
+  reasons = habits.reasons_for(situation)
+  fitting = latest.values().filter(at => fits(history[at].situation, reasons))
+  expect fits(situation, reasons)
+  expect habits.habit_for(situation).sources == fitting.sorted()
+}
