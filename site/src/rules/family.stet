@@ -1,0 +1,109 @@
+// A line of socks, in which each one cares for the next. Generation 0 is the player's own pet.
+import ./habits { Answer, Habit, Habits }
+import ./learning { is_taught_by, learn }
+import ./situation { Care, Example, Situation }
+
+// An occasion that has no hour is a game of make-believe, at bedtime.
+pub data Occasion { day: Int, hour: Int? }
+
+// How a sock came to do something. `examples_seen` is how long its own history was at the time.
+pub data Choice { habit: Habit, reasons: List<Answer>, examples_seen: Int }
+
+// Care that a sock received. There's no `choice` behind the care that the player gave.
+pub data Memory { example: Example, occasion: Occasion, choice: Choice? }
+
+pub type Family { pub readonly memories: List<List<Memory>> }
+  claim @memories.size > 0
+  // Everything that a younger sock has ever received was the habit of the sock directly above it.
+  claim every generation in 1..@memories.size {
+    every memory in @memories[generation] { comes_from(memory, @memories[generation - 1]) }
+  }
+
+// The care is what the caregiver's tree gave, when grown from nothing but its own memories up to
+// then, and it cites some of those memories in which the caregiver got that same care.
+spec fn comes_from(memory: Memory, caregiver: [Memory]) -> Bool {
+  choice = memory.choice else return false
+  if not 0 < choice.examples_seen <= caregiver.size { return false }
+  history = examples_in(caregiver[..choice.examples_seen])
+  choice.habit == learn(history).habit_for(memory.example.situation)
+    and choice.habit.care == memory.example.care
+    and is_taught_by(choice.habit, history)
+}
+
+pub fn examples_in(memories: [Memory]) -> List<Example> { memories.map(memory => memory.example) }
+
+pub fn Family.new() -> Family { Family { memories: [[]] } }
+
+pub fn Family.size(self) -> Int { @memories.size }
+
+// A sock that has never been cared for has no habits.
+pub fn Family.habits_of(self, generation: Int) -> Habits? {
+  if @memories[generation].is_empty() { return none }
+  learn(examples_in(@memories[generation]))
+}
+
+// The youngest sock takes in a smaller one, who inherits nothing.
+pub fn Family.adopt(edit self) {
+  claim @memories == old @memories + [[]]
+
+  @memories.push([])
+}
+
+// The player cares for the eldest sock, and then each sock in turn cares for the one below it.
+pub fn Family.tend(edit self, occasion: Occasion, situations: [Situation], care: Care) {
+  require situations.size == @memories.size
+  claim @memories.size == old @memories.size
+
+  // Every sock keeps what it remembered and gains one memory, even when nothing is done for it.
+  claim every generation in 0..@memories.size {
+    gained(old @memories[generation], @memories[generation], situations[generation])
+  }
+
+  claim @memories[0].last()?.example.care == care
+
+  example = Example { situation: situations[0], care }
+  @memories[0].push(Memory { example, occasion, choice: none })
+  for generation in 1..situations.size {
+    memory = care_from(@memories[generation - 1], situations[generation], occasion)
+    @memories[generation].push(memory)
+  }
+}
+
+spec fn gained(before: [Memory], after: [Memory], situation: Situation) -> Bool {
+  after.size == before.size + 1
+    and after[..before.size] == before
+    and after[before.size].example.situation == situation
+}
+
+fn care_from(caregiver: [Memory], situation: Situation, occasion: Occasion) -> Memory {
+  proved require caregiver.size > 0
+  claim comes_from(result, caregiver) and result.example.situation == situation
+
+  habits = learn(examples_in(caregiver))
+  habit = habits.habit_for(situation)
+  Memory {
+    example: Example { situation, care: habit.care },
+    occasion,
+    choice: Choice { habit, reasons: habits.reasons_for(situation), examples_seen: caregiver.size },
+  }
+}
+
+// However far down the line a sock is, it only ever gets care that the player once gave.
+pub proof fn it_all_goes_back_to_the_player(family: Family, generation: Int, at: Int) {
+  require 0 <= generation < family.memories.size and 0 <= at < family.memories[generation].size
+  claim any given in family.memories[0] {
+    given.example.care == family.memories[generation][at].example.care
+  }
+
+  if generation > 0 and family.memories[generation][at].choice is some(choice) {
+    it_all_goes_back_to_the_player(family, generation - 1, choice.habit.sources[0])
+  }
+}
+
+// It doesn't matter which family two socks are in, which generation they are or when things
+// happened.
+pub proof fn same_history_same_habits(one: Family, a: Int, other: Family, b: Int) {
+  require 0 <= a < one.memories.size and 0 <= b < other.memories.size
+  require examples_in(one.memories[a]) == examples_in(other.memories[b])
+  claim one.habits_of(a) == other.habits_of(b)
+}
