@@ -1,0 +1,140 @@
+// The course of a game. A game is nothing more than the moves that the player has made.
+import ./days { day_of, hours_in_day }
+import ./family { Family, Memory, Occasion }
+import ./needs { is_met }
+import ./situation { Care, Example, Situation }
+
+// That's three tiny caregivers, and one more for the tiniest of them to care for.
+pub const full_family = 4
+pub const pretends_a_night = 3
+
+pub type Phase = asking | watching | celebrating | bedtime | pretending | adopting
+
+pub type Move = care(Care) | pretend(Example) | go_on | sleep
+
+pub type Game {
+  pub readonly family: Family = Family(),
+  pub readonly phase: Phase = :asking,
+  pub readonly day: Int = 1,
+  pub readonly hour: Int = 0,
+  pub readonly pretends_left: Int = pretends_a_night,
+  pub readonly won_on: Int? = none,
+}
+  claim 0 <= @hour < hours_in_day and 0 <= @pretends_left <= pretends_a_night
+  claim @family.size() <= full_family
+
+pub fn replay(moves: [Move]) -> Game {
+  var game = Game {}
+  for move in moves { game.play(move) }
+  game
+}
+
+pub fn Game.allows(self, move: Move) -> Bool {
+  match move {
+    :care(_) => @phase == :asking
+    :pretend(_) => @phase == :bedtime and @pretends_left > 0
+    :sleep => @phase == :bedtime
+    :go_on => @phase != :asking and @phase != :bedtime
+  }
+}
+
+pub fn Game.play(edit self, move: Move) {
+  // A move that comes twice, or at the wrong time, changes nothing.
+  claim if not old @allows(move) { identical(self, old self) }
+
+  // Whatever the player does for the pet becomes its newest example, and that includes nothing.
+  claim if old @phase == :asking and move is :care(care) {
+    @family.memories[0].size == old @family.memories[0].size + 1
+      and @family.memories[0].last()?.example.care == care
+  }
+
+  // The game is won just when a day ends on which three tiny caregivers met six needs each.
+  claim if old @won_on is none {
+    (@won_on is not none)
+      == (move == :go_on
+        and old @phase == :watching
+        and old @hour == 5
+        and @family.size() == 4
+        and every generation in 1..4 { @needs_met(generation, old @day) == 6 })
+  }
+
+  if not @allows(move) { return }
+  match move {
+    :care(care) => @give(care)
+    :pretend(example) => @pretend(example)
+    :go_on => @go_on()
+    :sleep => @start_next_day()
+  }
+}
+
+// What each sock is up to at this hour, eldest first.
+pub fn Game.situations(self) -> List<Situation> {
+  List.filled_by(@family.size(), generation => day_of(@day, generation)[@hour])
+}
+
+// How many of a sock's needs were met on a day. Make-believe doesn't count.
+pub fn Game.needs_met(self, generation: Int, day: Int) -> Int {
+  @family.memories[generation].count(memory => {
+    memory.occasion.day == day and memory.occasion.hour is not none and is_met(memory.example)
+  })
+}
+
+fn Game.give(edit self, care: Care) {
+  situations = @situations()
+  @family.tend(Occasion { day: @day, hour: @hour }, situations, care)
+  @phase = :watching
+}
+
+// The player acts out a scene with the eldest, and then each sock acts it out with the next.
+fn Game.pretend(edit self, example: Example) {
+  proved require @pretends_left > 0
+
+  situations = List.filled(@family.size(), example.situation)
+  @family.tend(Occasion { day: @day, hour: none }, situations, example.care)
+  @pretends_left -= 1
+  @phase = :pretending
+}
+
+fn Game.go_on(edit self) {
+  match @phase {
+    :watching if @hour + 1 < hours_in_day => {
+      @hour += 1
+      @phase = :asking
+    }
+    :watching => @end_day()
+    :adopting => @phase = :asking
+    else => @phase = :bedtime
+  }
+}
+
+fn Game.end_day(edit self) {
+  if @family.size() == 1 {
+    // Until it adopts, the pet is a simple one and has no make-believe.
+    @start_next_day()
+  } else if @won_on is none and @is_perfect_day() {
+    @won_on = @day
+    @phase = :celebrating
+  } else {
+    @phase = :bedtime
+  }
+}
+
+fn Game.is_perfect_day(self) -> Bool {
+  if @family.size() < full_family { return false }
+  for generation in 1..full_family {
+    if @needs_met(generation, @day) != hours_in_day { return false }
+  }
+
+  true
+}
+
+fn Game.start_next_day(edit self) {
+  @day += 1
+  @hour = 0
+  @pretends_left = pretends_a_night
+  @phase = :asking
+  if @family.size() < full_family {
+    @family.adopt()
+    @phase = :adopting
+  }
+}

@@ -1,0 +1,59 @@
+import ./habits { Answer }
+import ./players { kind_move, moves_until }
+
+fn kind_game(day: Int, phase: Phase) -> Game { replay(moves_until(day, phase, kind_move)) }
+
+test "the youngest adopts each morning, until there are four socks" {
+  expect [1, 2, 3, 4, 5].map(day => kind_game(day, :asking).family.size()) == [1, 2, 3, 4, 4]
+}
+
+test "even perfect care on the first day teaches that the cat means food" {
+  memory = kind_game(2, :watching).family.memories[1][0]
+  choice = memory.choice else panic("a sock gave this care")
+  expect memory.example.care == :feed and not is_met(memory.example)
+  expect choice.reasons == [Answer { question: :cat, is_yes: true }]
+}
+
+test "a second press of a care button teaches nothing more" {
+  expect replay([:care(:feed), :care(:play)]) == replay([:care(:feed)])
+}
+
+test "make-believe reaches every generation, through the sock above it" (example: Example) {
+  var game = kind_game(4, :bedtime)
+  game.play(:pretend(example))
+  for generation, memories in game.family.memories {
+    expect memories.last()?.example == example
+    expect (memories.last()?.choice is none) == (generation == 0)
+  }
+}
+
+test "a night has three games of make-believe, which don't count toward the day" {
+  var game = kind_game(2, :bedtime)
+  lesson = Example { situation: Situation { signal: :crying }, care: :cuddle }
+  for _ in 0..5 {
+    game.play(:pretend(lesson))
+    game.play(:go_on)
+  }
+
+  expect game.family.memories[1].size == 6 + 3
+  expect game.needs_met(1, 2) == 3
+  game.play(:sleep)
+  expect game.pretends_left == 3
+}
+
+test "kindness alone wins in the end, and the game can go on afterward" {
+  expect kind_game(17, :asking).won_on is none
+  expect kind_game(17, :celebrating).won_on == 17
+  expect kind_game(22, :asking).won_on == 17
+}
+
+test "a player who only feeds raises a family that only feeds, and doesn't win" {
+  game = replay(moves_until(8, :asking, it => if it.phase == :asking {
+    :care(:feed)
+  } else {
+    kind_move(it)
+  }))
+
+  expect game.won_on is none
+  expect game.family.memories[3].all(memory => memory.example.care == :feed)
+}
