@@ -1,24 +1,37 @@
-import ./art/room { Room }
-import ./art/sock { Sock, SockDefinitions, face_for }
-import ./rules/game { replay }
-import ./words { mood_text, room_text }
+import ./art/sock { SockDefinitions }
+import ./session
+import ./views/controls { Controls }
+import ./views/stage { Stage }
+import ./words { hour_names }
 
 view Page() {
-  situation = replay([]).situations()[0]
-
-  <main>
+  <div class="page light">
     <SockDefinitions/>
-    <svg viewBox="0 0 800 380" role="img" aria-label={room_text(situation)}>
-      <Room situation={situation}>
-        <g transform="translate(380 348)">
-          <Sock
-            who={:argyle}
-            face={face_for(situation.signal)}
-            is_rumbling={situation.is_rumbling}
-          />
-        </g>
-      </Room>
-    </svg>
-    <h2>"Argyle is {mood_text(situation)}."</h2>
-  </main>
+    <Masthead/>
+    <main>
+      <div class="column">
+        <section class="patch playroom" aria-label="The laundry room">
+          <p class="clock">"Day {session.current.day} · {time_of_day()}"</p>
+          <Stage situations={session.current.situations()} round={session.round}/>
+          <Controls/>
+        </section>
+      </div>
+    </main>
+  </div>
+}
+
+view Masthead() {
+  <header class="masthead">
+    <hgroup>
+      <h1>"Your Pet's Pet"</h1>
+      <p>"Look after a sock. It's taking notes."</p>
+    </hgroup>
+  </header>
+}
+
+fn time_of_day() -> Text {
+  match session.current.phase {
+    :bedtime | :pretending => "Make-believe"
+    else => hour_names[session.current.hour]
+  }
 }

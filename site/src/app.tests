@@ -1,4 +1,5 @@
-import test_tabs { css, open_tab }
+import test_tabs { css, open_tab, wait }
+import ./visitor { give, kind_first_day }
 
 with test_tabs
 
@@ -7,4 +8,30 @@ test "the page opens on one hungry sock, and the cat" {
   expect tab.is_visible("Argyle is crying, with a rumbling tummy.")
   expect tab.attribute(css(".sock"), "data-face") == "crying"
   expect tab.count(css(".rumble")) == 1 and tab.count(css(".cat")) == 1
+}
+
+test "the right care settles a sock, and the wrong care says what it wanted" {
+  tab = open_tab("/")
+  tab.click("Feed")
+  expect tab.texts(css(".outcomes span")) == ["You fed Argyle, who was hungry."]
+  expect tab.attribute(css(".stage .sock"), "data-face") == "happy"
+  expect tab.count(css(".rumble")) == 0 and tab.is_disabled("Cuddle")
+  tab.click("Next")
+  tab.click("Tuck in")
+  expect tab.texts(css(".outcomes span"))
+    == ["You tucked Argyle in, who was restless and wanted to play."]
+  expect tab.attribute(css(".stage .sock"), "data-face") == "fidgeting"
+}
+
+test "Argyle adopts Bobbin, and feeds it because of the cat" {
+  tab = open_tab("/")
+  give(tab, kind_first_day)
+  expect tab.is_visible("Argyle has adopted Bobbin!")
+  tab.click("Start the day")
+  tab.click("Feed")
+  expect tab.count(css(".thought")) == 0
+  wait(2s)
+  expect tab.texts(css(".thought text")) == ["Cat?", "Feed!"]
+  expect tab.texts(css(".outcomes .is-missed span"))
+    == ["Argyle fed Bobbin, who was lonely and wanted a cuddle."]
 }

@@ -1,5 +1,44 @@
 // How the page puts the rules into words.
-import ./rules/situation { Situation }
+import ./cast { caregiver_of, name_of }
+import ./rules/family { Choice, Occasion }
+import ./rules/needs { is_met, need_in }
+import ./rules/situation { Care, Example, Question, Situation }
+
+pub const hour_names: List<Text> = ["Sunrise", "Morning", "Noon", "Teatime", "Evening", "Night"]
+
+pub table care_label(care: Care) -> Str {
+  :feed    => "Feed"
+  :cuddle  => "Cuddle"
+  :play    => "Play"
+  :tuck_in => "Tuck in"
+  :nothing => "Do nothing"
+}
+
+table wish(care: Care) -> Str {
+  :feed    => "food"
+  :cuddle  => "a cuddle"
+  :play    => "to play"
+  :tuck_in => "tucking in"
+  :nothing => "to be left alone"
+}
+
+// As in "Argyle fed Bobbin". The generation is that of the sock who was cared for.
+pub fn deed_text(generation: Int, care: Care) -> Text {
+  (giver, sock) = (caregiver_of(generation), name_of(generation))
+  match care {
+    :feed => "{giver} fed {sock}"
+    :cuddle => "{giver} cuddled {sock}"
+    :play => "{giver} played with {sock}"
+    :tuck_in => "{giver} tucked {sock} in"
+    :nothing => "{giver} did nothing for {sock}"
+  }
+}
+
+pub fn outcome_text(generation: Int, example: Example) -> Text {
+  need = need_in(example.situation)
+  deed = "{deed_text(generation, example.care)}, who was {need.name}"
+  if is_met(example) { "{deed}." } else { "{deed} and wanted {wish(need.care)}." }
+}
 
 // As in "Bobbin is crying, with a rumbling tummy."
 pub fn mood_text(situation: Situation) -> Text {
@@ -12,4 +51,30 @@ pub fn room_text(situation: Situation) -> Text {
   weather = if situation.is_stormy { "stormy" } else { "calm" }
   cat = if situation.has_cat { "here" } else { "away" }
   "It's {light} and {weather}, and the cat is {cat}."
+}
+
+pub table clue(question: Question, is_yes: Bool) -> Str {
+  :cat       | true  => "Cat"
+  :cat       | false => "No cat"
+  :stormy    | true  => "Storm"
+  :stormy    | false => "No storm"
+  :dark      | true  => "Dark"
+  :dark      | false => "Not dark"
+  :rumbling  | true  => "Rumbling"
+  :rumbling  | false => "No rumbling"
+  :crying    | true  => "Crying"
+  :crying    | false => "Not crying"
+  :yawning   | true  => "Yawning"
+  :yawning   | false => "Not yawning"
+  :fidgeting | true  => "Fidgeting"
+  :fidgeting | false => "Not fidgeting"
+  :humming   | true  => "Humming"
+  :humming   | false => "Not humming"
+}
+
+// The last thing that a sock noticed before it chose, or else the last thing that it ruled out.
+pub fn main_reason(choice: Choice) -> Text {
+  noticed = choice.reasons.last_where(answer => answer.is_yes)
+  reason = noticed else (choice.reasons.last() else return "As ever:")
+  "{clue(reason.question, reason.is_yes)}?"
 }

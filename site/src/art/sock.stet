@@ -1,6 +1,7 @@
 // A sock stands on the origin and faces right. At full scale it's about 200 units tall.
 import ../cast { Character }
-import ../rules/situation { Signal }
+import ../rules/needs { is_met }
+import ../rules/situation { Example, Signal }
 
 pub type Face = crying | yawning | fidgeting | humming | happy | asleep | grumpy
 
@@ -9,6 +10,15 @@ pub table face_for(signal: Signal) -> Face {
   :yawning   => :yawning
   :fidgeting => :fidgeting
   :humming   => :humming
+}
+
+pub fn face_after(example: Example) -> Face {
+  if is_met(example) {
+    return if example.care == :tuck_in { :asleep } else { :happy }
+  }
+
+  // The wrong care changes nothing, unless the sock was content until it was bothered.
+  if example.situation.signal == :humming { :grumpy } else { face_for(example.situation.signal) }
 }
 
 const outline = "M-38 0C-34-40-36-80-46-120C-58-165-35-198 5-196C35-195 60-184 78-172"

@@ -1,0 +1,50 @@
+// The game that's being played, and how much of its latest round has been shown so far.
+import ./rules/family { Memory }
+import ./rules/game { Game, Move, replay }
+
+const beat = 1.1s
+
+pub var current: Game = replay([])
+
+// A round is settled all at once, and then shown one sock at a time.
+var turns_hidden = 0
+
+// Each sock's memories, without one that the stage hasn't got to yet.
+pub live memories: List<List<Memory>> = without_last_turns(@current, @turns_hidden)
+
+// The care that's on the stage, eldest first.
+pub live round: List<Memory> = if @current.phase is :watching | :pretending {
+  @memories[..@memories.size - @turns_hidden].map(own => own[own.size - 1])
+} else {
+  []
+}
+
+pub live is_playing_out = @turns_hidden > 0
+
+fn without_last_turns(played: Game, count: Int) -> List<List<Memory>> {
+  var shown = copy played.family.memories
+  for generation in shown.size - count..shown.size { _ = shown[generation].pop() }
+  shown
+}
+
+pub fn play(move: Move) {
+  if not @current.allows(move) { return }
+  skip_ahead()
+  @current.play(move)
+  if move is :care(_) | :pretend(_) { play_out() }
+}
+
+pub fn skip_ahead() {
+  play_out.stop()
+  @turns_hidden = 0
+}
+
+action play_out() {
+  restart if running
+
+  @turns_hidden = @current.family.size() - 1
+  while @turns_hidden > 0 {
+    await sleep(beat)
+    @turns_hidden -= 1
+  }
+}

@@ -1,0 +1,103 @@
+// What's under the stage: what's happening, and what the player can do about it.
+import icons { Icon }
+import ../art/props { PropIcon }
+import ../cast { name_of }
+import ../rules/family { Memory }
+import ../rules/needs { is_met }
+import ../rules/situation { Care }
+import ../session
+import ../words { care_label, mood_text, outcome_text, room_text }
+
+pub view Controls() {
+  <div class="controls">
+    match session.current.phase {
+      :asking | :watching | :pretending => <Caring/>
+      :adopting => <Adoption/>
+      :bedtime => {
+        <Prompt title="It's bedtime." detail="Tomorrow is another day.">
+          <button class="primary" on.click={session.play(:sleep)}>"Lights out"</button>
+        </Prompt>
+      }
+      :celebrating => {
+        <Prompt title="They got through the day!" detail="Every need was met.">
+          <GoOn label="Keep playing"/>
+        </Prompt>
+      }
+    }
+  </div>
+}
+
+view Caring() {
+  if session.round.first() is some(yours) {
+    <Prompt
+      title={if is_met(yours.example) { "Just right." } else { "Not quite." }}
+      detail="Argyle will remember that."
+    >
+      if session.is_playing_out {
+        <button autofocus on.click={session.skip_ahead()}>"Skip"</button>
+      } else {
+        <GoOn label="Next"/>
+      }
+    </Prompt>
+  } else {
+    situation = session.current.situations()[0]
+    <Prompt
+      title="Argyle is {mood_text(situation)}."
+      detail="{room_text(situation)} What do you do?"
+    />
+  }
+  <CareButtons chosen={session.round.first()?.example.care} on.choose={session.play(:care(value))}/>
+  <Outcomes round={session.round}/>
+}
+
+view Adoption() {
+  youngest = session.current.family.size() - 1
+  parent = name_of(youngest - 1)
+  teacher = if youngest == 1 { "you" } else { name_of(youngest - 2) }
+
+  <Prompt
+    title="{parent} has adopted {name_of(youngest)}!"
+    detail="A smaller sock fell out of the dryer. All that {parent} knows about raising one, it learned from {teacher}. You can only watch."
+  >
+    <GoOn label="Start the day"/>
+  </Prompt>
+}
+
+pub view Prompt(title: Str, detail: Str, children: view()) {
+  <div class="prompt">
+    <hgroup aria-live="polite"><h2>{title}</h2><p>{detail}</p></hgroup>
+    children()
+  </div>
+}
+
+pub view GoOn(label: Str) {
+  <button class="primary" autofocus on.click={session.play(:go_on)}>
+    {label}<Icon name={icons.arrow_right}/>
+  </button>
+}
+
+pub view CareButtons(chosen: Care?, on.choose: Care) {
+  <div class="cares" role="group" aria-label="Care for Argyle">
+    for care in Care.all {
+      <button
+        class="plain"
+        class.is-chosen={chosen == care}
+        disabled={chosen is not none}
+        on.click={on.choose(care)}
+      >
+        <PropIcon care={care}/>{care_label(care)}
+      </button>
+    }
+  </div>
+}
+
+view Outcomes(round: [Memory]) {
+  <ul class="outcomes" aria-live="polite">
+    for generation, memory in round key generation {
+      <li class.is-missed={not is_met(memory.example)}>
+        <Icon name={if is_met(memory.example) { icons.check } else { icons.x }}/>
+        <span>{outcome_text(generation, memory.example)}</span>
+      </li>
+    }
+  </ul>
+}

@@ -1,0 +1,13 @@
+// Steps that the page tests share.
+import test_tabs { BrowserTab }
+
+pub const kind_first_day: List<Text> = ["Feed", "Play", "Cuddle", "Do nothing", "Feed", "Tuck in"]
+
+// Gives each kind of care in turn, and watches it go down the family before moving on.
+pub fn give(tab: BrowserTab, cares: [Text]) {
+  for care in cares {
+    tab.click(care)
+    if tab.is_visible("Skip") { tab.click("Skip") }
+    tab.click("Next")
+  }
+}
