@@ -1,8 +1,12 @@
+import icons { Icon }
+import widgets/dialog
 import ./art/sock { SockDefinitions }
 import ./session
 import ./views/controls { Controls }
 import ./views/stage { Stage }
 import ./words { hour_names }
+
+claim before session.start_over() { dialog.confirm returned true }
 
 view Page() {
   <div class="page light">
@@ -17,6 +21,7 @@ view Page() {
         </section>
       </div>
     </main>
+    <dialog.ConfirmDialog/>
   </div>
 }
 
@@ -26,6 +31,11 @@ view Masthead() {
       <h1>"Your Pet's Pet"</h1>
       <p>"Look after a sock. It's taking notes."</p>
     </hgroup>
+    <div class="row">
+      <button class="ghost small" on.click={ask_to_start_over()}>
+        <Icon name={icons.rotate_ccw}/>"Start over"
+      </button>
+    </div>
   </header>
 }
 
@@ -33,5 +43,19 @@ fn time_of_day() -> Text {
   match session.current.phase {
     :bedtime | :pretending => "Make-believe"
     else => hour_names[session.current.hour]
+  }
+}
+
+action ask_to_start_over() {
+  skip if running
+
+  detail = "You'll be back to one sock, with no memories and no habits."
+  if await dialog.confirm(
+    "Put them all in the wash?",
+    detail: detail,
+    accept: "Wash them",
+    is_destructive: true,
+  ) {
+    session.start_over()
   }
 }

@@ -35,3 +35,45 @@ test "Argyle adopts Bobbin, and feeds it because of the cat" {
   expect tab.texts(css(".outcomes .is-missed span"))
     == ["Argyle fed Bobbin, who was lonely and wanted a cuddle."]
 }
+
+test "a reload in the middle of a round loses nothing, and repeats nothing" {
+  tab = open_tab("/")
+  give(tab, kind_first_day)
+  tab.click("Start the day")
+  tab.click("Feed")
+  tab.reload()
+  expect tab.count(css(".outcomes li")) == 2 and tab.is_disabled("Feed")
+  tab.click("Next")
+  expect tab.texts(css(".clock")) == ["Day 2 · Morning"]
+}
+
+test "two tabs take turns at one game" {
+  (one, other) = (open_tab("/"), open_tab("/"))
+  one.click("Feed")
+  expect other.is_disabled("Play")
+  other.click("Next")
+  other.click("Play")
+  expect one.texts(css(".outcomes span")) == ["You played with Argyle, who was restless."]
+}
+
+test "starting over asks first" {
+  tab = open_tab("/")
+  give(tab, kind_first_day)
+  tab.click("Start over")
+  tab.click("Cancel")
+  expect tab.count(css(".stage .sock")) == 2
+  tab.click("Start over")
+  tab.click("Wash them")
+  expect tab.count(css(".stage .sock")) == 1
+  tab.reload()
+  expect tab.texts(css(".clock")) == ["Day 1 · Sunrise"]
+}
+
+test "the game goes on with a damaged save, and with no room to save" {
+  tab = open_tab("/")
+  tab.store(:local, "your-pets-pet", "moth holes")
+  tab.reload()
+  tab.set_storage_full(true)
+  give(tab, ["Feed", "Play"])
+  expect tab.texts(css(".clock")) == ["Day 1 · Noon"]
+}

@@ -1,10 +1,19 @@
 // The game that's being played, and how much of its latest round has been shown so far.
+import json { Json }
+import storage
 import ./rules/family { Memory }
 import ./rules/game { Game, Move, replay }
 
 const beat = 1.1s
 
-pub var current: Game = replay([])
+// Only the player's moves are saved. Every memory and habit is worked out again from those.
+data Save { moves: List<Move> = [] }
+Save is Json
+
+live saved = storage.slot("your-pets-pet", Save {}, on.outside_change: load())
+
+var moves: List<Move> = @saved.value.moves
+pub var current: Game = replay(@saved.value.moves)
 
 // A round is settled all at once, and then shown one sock at a time.
 var turns_hidden = 0
@@ -31,7 +40,22 @@ pub fn play(move: Move) {
   if not @current.allows(move) { return }
   skip_ahead()
   @current.play(move)
+  @moves.push(move)
+  @saved.set(Save { moves: @moves })
   if move is :care(_) | :pretend(_) { play_out() }
+}
+
+pub fn start_over() {
+  @saved.set(Save {})
+  restore([])
+}
+
+fn load() { restore(@saved.value.moves) }
+
+fn restore(moves: [Move]) {
+  skip_ahead()
+  @moves = moves
+  @current = replay(moves)
 }
 
 pub fn skip_ahead() {

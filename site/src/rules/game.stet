@@ -1,4 +1,5 @@
 // The course of a game. A game is nothing more than the moves that the player has made.
+import json { Json }
 import ./days { day_of, hours_in_day }
 import ./family { Family, Memory, Occasion }
 import ./needs { is_met }
@@ -11,6 +12,7 @@ pub const pretends_a_night = 3
 pub type Phase = asking | watching | celebrating | bedtime | pretending | adopting
 
 pub type Move = care(Care) | pretend(Example) | go_on | sleep
+pub Move is Json
 
 pub type Game {
   pub readonly family: Family = Family(),

@@ -1,4 +1,5 @@
 // What a sock can notice, and what can be done about it.
+import json { Json }
 
 pub type Signal = crying | yawning | fidgeting | humming
 
@@ -15,6 +16,11 @@ pub data Situation {
 
 // One thing that was done for a sock, and what was going on at the time.
 pub data Example { situation: Situation, care: Care }
+
+pub Signal is Json
+pub Care is Json
+pub Situation is Json
+pub Example is Json
 
 // When two questions explain its examples equally well, a sock asks the earlier one. The cat comes
 // first, which is what makes socks superstitious.
