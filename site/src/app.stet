@@ -3,6 +3,7 @@ import widgets/dialog
 import ./art/sock { SockDefinitions }
 import ./session
 import ./views/controls { Controls }
+import ./views/patience { PatienceSwitch }
 import ./views/stage { Stage }
 import ./words { hour_names }
 
@@ -17,7 +18,7 @@ view Page() {
         <section class="patch playroom" aria-label="The laundry room">
           <p class="clock">"Day {session.current.day} · {time_of_day()}"</p>
           <Stage situations={session.current.situations()} round={session.round}/>
-          <Controls/>
+          <Controls is_paused={ask_to_start_over.running}/>
         </section>
       </div>
     </main>
@@ -32,6 +33,7 @@ view Masthead() {
       <p>"Look after a sock. It's taking notes."</p>
     </hgroup>
     <div class="row">
+      <PatienceSwitch/>
       <button class="ghost small" on.click={ask_to_start_over()}>
         <Icon name={icons.rotate_ccw}/>"Start over"
       </button>

@@ -15,6 +15,12 @@ live saved = storage.slot("your-pets-pet", Save {}, on.outside_change: load())
 var moves: List<Move> = @saved.value.moves
 pub var current: Game = replay(@saved.value.moves)
 
+// Whether the latest move was made on this page, and not before a reload or in another tab.
+pub var is_player_here = false
+
+// Whether the latest move was made by waiting too long.
+pub var was_too_slow = false
+
 // A round is settled all at once, and then shown one sock at a time.
 var turns_hidden = 0
 
@@ -39,10 +45,17 @@ fn without_last_turns(played: Game, count: Int) -> List<List<Memory>> {
 pub fn play(move: Move) {
   if not @current.allows(move) { return }
   skip_ahead()
+  @is_player_here = true
+  @was_too_slow = false
   @current.play(move)
   @moves.push(move)
   @saved.set(Save { moves: @moves })
   if move is :care(_) | :pretend(_) { play_out() }
+}
+
+pub fn let_moment_pass() {
+  play(:care(:nothing))
+  @was_too_slow = true
 }
 
 pub fn start_over() {
@@ -54,6 +67,8 @@ fn load() { restore(@saved.value.moves) }
 
 fn restore(moves: [Move]) {
   skip_ahead()
+  @is_player_here = false
+  @was_too_slow = false
   @moves = moves
   @current = replay(moves)
 }

@@ -7,9 +7,10 @@ import ../rules/needs { is_met }
 import ../rules/situation { Care }
 import ../session
 import ../words { care_label, mood_text, outcome_text, room_text }
+import ./patience { Patience }
 
-pub view Controls() {
-  <div class="controls">
+pub view Controls(is_paused: Bool) {
+  <div class="controls" tabindex="-1">
     match session.current.phase {
       :asking | :watching | :pretending => <Caring/>
       :adopting => <Adoption/>
@@ -24,15 +25,13 @@ pub view Controls() {
         </Prompt>
       }
     }
+    if session.current.phase == :asking { <Patience is_paused={is_paused}/> }
   </div>
 }
 
 view Caring() {
   if session.round.first() is some(yours) {
-    <Prompt
-      title={if is_met(yours.example) { "Just right." } else { "Not quite." }}
-      detail="Argyle will remember that."
-    >
+    <Prompt title={verdict(yours)} detail="Argyle will remember that.">
       if session.is_playing_out {
         <button autofocus on.click={session.skip_ahead()}>"Skip"</button>
       } else {
@@ -48,6 +47,11 @@ view Caring() {
   }
   <CareButtons chosen={session.round.first()?.example.care} on.choose={session.play(:care(value))}/>
   <Outcomes round={session.round}/>
+}
+
+fn verdict(yours: Memory) -> Str {
+  if session.was_too_slow { return "The moment passed." }
+  if is_met(yours.example) { "Just right." } else { "Not quite." }
 }
 
 view Adoption() {

@@ -1,0 +1,47 @@
+// The pet doesn't wait forever. If the player lets its patience run out, that's an example too.
+import storage
+import ../session
+
+const patience_seconds = 20
+
+live waits_forever = storage.slot("waits-forever", false)
+
+// A length of yarn, which unravels. It starts afresh each time that it's drawn.
+pub view Patience(is_paused: Bool) {
+  var seconds_left = patience_seconds
+  live is_limited = session.is_player_here and not @waits_forever.value
+
+  task unravel {
+    run while @is_limited and not is_paused
+
+    while @seconds_left > 0 {
+      await sleep(1s)
+      if Window.is_visible() { @seconds_left -= 1 }
+    }
+
+    session.let_moment_pass()
+  }
+
+  if @is_limited {
+    <div class="patience" class.is-short={@seconds_left <= 5}>
+      <span role="timer">
+        "Argyle will wait {@seconds_left} s. Doing nothing is an example too."
+      </span>
+      <div class="track">
+        <div class="yarn" style.width="{@seconds_left * 100 / patience_seconds}%"></div>
+      </div>
+    </div>
+  }
+}
+
+pub view PatienceSwitch() {
+  <label>
+    <input
+      type="checkbox"
+      role="switch"
+      checked={@waits_forever.value}
+      on.change={@waits_forever.set(checked)}
+    />
+    "No hurry"
+  </label>
+}
