@@ -3,6 +3,7 @@ import widgets/dialog
 import ./art/sock { SockDefinitions }
 import ./session
 import ./views/controls { Controls }
+import ./views/mind { Mind }
 import ./views/patience { PatienceSwitch }
 import ./views/stage { Stage }
 import ./words { hour_names }
@@ -20,6 +21,9 @@ view Page() {
           <Stage situations={session.current.situations()} round={session.round}/>
           <Controls is_paused={ask_to_start_over.running}/>
         </section>
+      </div>
+      <div class="column">
+        <Mind/>
       </div>
     </main>
     <dialog.ConfirmDialog/>

@@ -1,6 +1,7 @@
 // How the page puts the rules into words.
 import ./cast { caregiver_of, name_of }
 import ./rules/family { Choice, Occasion }
+import ./rules/habits { Answer }
 import ./rules/needs { is_met, need_in }
 import ./rules/situation { Care, Example, Question, Situation }
 
@@ -77,4 +78,15 @@ pub fn main_reason(choice: Choice) -> Text {
   noticed = choice.reasons.last_where(answer => answer.is_yes)
   reason = noticed else (choice.reasons.last() else return "As ever:")
   "{clue(reason.question, reason.is_yes)}?"
+}
+
+// As in "No cat, storm: cuddle".
+pub fn habit_text(reasons: [Answer], care: Care) -> Text {
+  clues = reasons.map(reason => Text(clue(reason.question, reason.is_yes)))
+  condition = if clues.is_empty() { "Whatever happens" } else { list_text(clues) }
+  "{condition}: {care_label(care).lower_ascii()}"
+}
+
+fn list_text(clues: [Text]) -> Text {
+  clues[0] + clues[1..].map(later => ", {later.lower_ascii()}").join("")
 }

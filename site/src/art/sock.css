@@ -1,7 +1,8 @@
 /* Hiding this with `display: none` would switch off its clip path and its pattern. */
 .definitions { position: absolute; width: 0; height: 0 }
 
-.sock { stroke-linecap: round; stroke-linejoin: round }
+.portrait { flex: none; width: 1.4rem; height: 1.75rem }
+.sock, .portrait { stroke-linecap: round; stroke-linejoin: round }
 .stitch { fill: none; stroke: #3b2b3526; stroke-width: 1.2 }
 .shadow { fill: #3b2b3530 }
 .edge { stroke: var(--ink); stroke-width: 3.5 }

@@ -57,6 +57,15 @@ pub view Sock(who: Character, face: Face, is_rumbling: Bool = false) {
   </g>
 }
 
+// A sock that keeps still, to go beside its name.
+pub view Portrait(who: Character) {
+  <svg class="portrait" viewBox="-62 -204 166 210" aria-hidden="true">
+    <Knitting who={who}/>
+    <Eyes face={:happy}/>
+    <Mouth face={:humming}/>
+  </svg>
+}
+
 view Knitting(who: Character) {
   <path d={outline} fill={who.color}/>
   <g clip-path="url(#sock-shape)" fill={who.trim}>

@@ -32,15 +32,17 @@ spec fn comes_from(memory: Memory, caregiver: [Memory]) -> Bool {
 
 pub fn examples_in(memories: [Memory]) -> List<Example> { memories.map(memory => memory.example) }
 
+// A sock that has never been cared for has no habits.
+pub fn habits_from(memories: [Memory]) -> Habits? {
+  if memories.is_empty() { return none }
+  learn(examples_in(memories))
+}
+
 pub fn Family.new() -> Family { Family { memories: [[]] } }
 
 pub fn Family.size(self) -> Int { @memories.size }
 
-// A sock that has never been cared for has no habits.
-pub fn Family.habits_of(self, generation: Int) -> Habits? {
-  if @memories[generation].is_empty() { return none }
-  learn(examples_in(@memories[generation]))
-}
+pub fn Family.habits_of(self, generation: Int) -> Habits? { habits_from(@memories[generation]) }
 
 // The youngest sock takes in a smaller one, who inherits nothing.
 pub fn Family.adopt(edit self) {

@@ -8,6 +8,10 @@ pub type Habits = leaf(Habit) | fork(question: Question, yes: Habits, no: Habits
 
 pub data Answer { question: Question, is_yes: Bool }
 
+pub fn fits(situation: Situation, answers: [Answer]) -> Bool {
+  answers.all(answer => situation.answers(answer.question) == answer.is_yes)
+}
+
 pub fn Habits.habit_for(self, situation: Situation) -> Habit {
   match self {
     :leaf(habit) => habit

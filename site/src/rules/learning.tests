@@ -1,4 +1,4 @@
-import ./habits { Answer }
+import ./habits { fits }
 import ./needs { need_in }
 import ./situation { Signal, all_situations }
 
@@ -32,10 +32,6 @@ test "a sock that has seen everything done well ignores the cat" {
     expect habits.habit_for(situation).care == need_in(situation).care
     expect not habits.reasons_for(situation).any(reason => reason.question == :cat)
   }
-}
-
-fn fits(situation: Situation, reasons: [Answer]) -> Bool {
-  reasons.all(reason => situation.answers(reason.question) == reason.is_yes)
 }
 
 test "a habit cites exactly the examples that fit its reasons and haven't been replaced" (

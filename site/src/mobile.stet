@@ -1,0 +1,47 @@
+// Lays a decision tree out as a mobile, like one that hangs over a cot.
+import ./rules/habits { Answer, Habit, Habits }
+import ./rules/situation { Question }
+
+// Each habit has a column to itself. A question hangs over at least two, so it can be twice as
+// wide.
+pub const column_width = 54
+pub const row_height = 56
+
+pub type Shape = question(Question) | habit(Habit)
+
+// `path` has the answers that lead here, and `hook_x` is the middle of the question above.
+pub data Ornament { shape: Shape, path: List<Answer>, x: Int, y: Int, hook_x: Int }
+
+// Every ornament comes after those that hang from it, so the topmost one is last.
+pub data Mobile { ornaments: List<Ornament> = [], width: Int = 0, height: Int = 0 }
+
+pub fn lay_out(habits: Habits) -> Mobile {
+  var mobile = Mobile {}
+  _ = mobile.hang(habits, [])
+  mobile
+}
+
+// Adds a subtree to the right of what's already there, and returns the position of its top.
+fn Mobile.hang(edit self, habits: Habits, path: [Answer]) -> Int {
+  match habits {
+    :leaf(habit) => {
+      @width += column_width
+      @add(:habit(habit), path, @width - column_width / 2)
+    }
+    :fork(question, yes, no) => {
+      left = @hang(yes, path + [Answer { question, is_yes: true }])
+      right = @hang(no, path + [Answer { question, is_yes: false }])
+      middle = (@ornaments[left].x + @ornaments[right].x) / 2
+      @ornaments[left].hook_x = middle
+      @ornaments[right].hook_x = middle
+      @add(:question(question), path, middle)
+    }
+  }
+}
+
+fn Mobile.add(edit self, shape: Shape, path: [Answer], x: Int) -> Int {
+  y = path.size * row_height
+  @height = max(@height, y)
+  @ornaments.push(Ornament { shape, path, x, y, hook_x: x })
+  @ornaments.size - 1
+}

@@ -1,0 +1,66 @@
+import ../art/props { Prop }
+import ../mobile { Ornament, lay_out, row_height }
+import ../rules/habits { Habit, Habits, fits }
+import ../rules/situation { Situation }
+import ../words { clue, habit_text }
+
+// A small tree hangs in the middle of this much space, so that it isn't blown up to fill the panel.
+const least_width = 450
+const least_height = 170
+
+// The way that `lit` takes through the tree is picked out.
+pub view HabitMobile(habits: Habits, blind_spots: [Situation], lit: Situation?) {
+  live mobile = lay_out(habits)
+
+  width = max(@mobile.width, least_width)
+  height = max(@mobile.height, least_height) + 110
+
+  <svg
+    class="mobile"
+    viewBox="{(@mobile.width - width) / 2} -40 {width} {height}"
+    role="group"
+    aria-label="Habits"
+  >
+    for at, ornament in @mobile.ornaments key at {
+      <g
+        class="ornament"
+        class.is-lit={lit is some(situation) and fits(situation, ornament.path)}
+        transform="translate({ornament.x} {ornament.y})"
+      >
+        <Thread ornament={ornament}/>
+        match ornament.shape {
+          :question(question) => {
+            <rect class="tag" x="-48" y="-13" width="96" height="26" rx="13"/>
+            <text class="question" y="5">"{clue(question, true)}?"</text>
+          }
+          :habit(habit) => {
+            <Charm
+              habit={habit}
+              label={habit_text(ornament.path, habit.care)}
+              is_shaky={blind_spots.any(it => fits(it, ornament.path))}
+            />
+          }
+        }
+      </g>
+    }
+  </svg>
+}
+
+view Thread(ornament: Ornament) {
+  across = ornament.hook_x - ornament.x
+
+  <path class="thread" d="M0 0V-24Q0-36 {across / 2} -36T{across} {-row_height}"/>
+  if ornament.path.last() is some(answer) {
+    <text class="answer" x={if answer.is_yes { -13 } else { 11 }} y="-27">
+      if answer.is_yes { "yes" } else { "no" }
+    </text>
+  }
+}
+
+view Charm(habit: Habit, label: Str, is_shaky: Bool) {
+  <g class="charm" class.is-shaky={is_shaky} role="img" aria-label={label}>
+    <circle r="22"/>
+    <g transform="scale(0.64)"><Prop care={habit.care}/></g>
+    <text class="count" y="36">"×{habit.sources.size}"</text>
+  </g>
+}

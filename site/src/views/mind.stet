@@ -1,0 +1,58 @@
+// A look inside each sock's head.
+import extra/zoomable { Zoomable }
+import widgets/tabs
+import ../art/sock { Portrait }
+import ../cast { character, name_of }
+import ../rules/family { habits_from }
+import ../rules/habits { Habits }
+import ../rules/report { blind_spots }
+import ../rules/situation { Situation, all_situations }
+import ../session
+import ./habit_mobile { HabitMobile }
+
+pub view Mind() {
+  var picked = 0
+  live generation = min(@picked, session.memories.size - 1)
+  live habits = habits_from(session.memories[@generation])
+
+  <section class="patch mind" aria-label="Habits">
+    <tabs.Tabs
+      id="minds"
+      aria-label="Whose habits"
+      items={List.filled_by(session.memories.size, it => Int(it))}
+      selected={@generation}
+      on.select={@picked = value}
+    >
+      view label(it) { <Portrait who={character(it)}/> {name_of(it)} }
+    </tabs.Tabs>
+    <tabs.Panel id="minds" class="inside">
+      if @habits is some(habits) {
+        <Learned key={@generation} generation={@generation} habits={habits}/>
+      } else {
+        <p class="fluff">
+          "{name_of(@generation)}'s head is all fluff so far. Its habits will hang here, as soon as it has an example to go on."
+        </p>
+      }
+    </tabs.Panel>
+  </section>
+}
+
+view Learned(generation: Int, habits: Habits) {
+  live mistaken = blind_spots(habits)
+
+  <p class="readiness">
+    "{name_of(generation)} would get "
+    <strong>"{all_situations.size - @mistaken.size} of {all_situations.size}"</strong>
+    " situations right."
+  </p>
+  <Zoomable label="{name_of(generation)}'s decision tree" most={3.0}>
+    <HabitMobile habits={habits} blind_spots={@mistaken} lit={on_its_mind(generation)}/>
+  </Zoomable>
+  <small class="muted">"A habit with a red ring would sometimes be wrong."</small>
+}
+
+// The situation in which a sock has just given care, or else the one in which it has just had some.
+fn on_its_mind(generation: Int) -> Situation? {
+  if session.round.get(generation + 1) is some(given) { return given.example.situation }
+  session.round.get(generation)?.example.situation
+}

@@ -1,0 +1,38 @@
+import test_tabs { css, open_tab, role }
+import ../visitor { give, kind_first_day }
+
+with test_tabs
+
+test "the tree grows as the pet is cared for" {
+  tab = open_tab("/")
+  expect tab.has_text(css(".mind"), "all fluff") and tab.count(css(".charm")) == 0
+
+  // Always feeding is right in the half of all situations that have a rumbling tummy.
+  give(tab, ["Feed"])
+  expect tab.attribute(css(".charm"), "aria-label") == "Whatever happens: feed"
+  expect tab.texts(css(".readiness strong")) == ["32 of 64"]
+
+  // With the cat, 16 situations call for food. Without it, 4 call for play.
+  tab.click("Play")
+  expect tab.texts(css(".question")) == ["Cat?"]
+  expect tab.texts(css(".is-lit .answer")) == ["no"]
+  expect tab.attribute(css(".is-lit .charm"), "aria-label") == "No cat: play"
+  expect tab.attribute(css(".is-lit .prop"), "data-care") == "play"
+  expect tab.texts(css(".readiness strong")) == ["20 of 64"]
+  expect tab.count(css(".is-shaky")) == 2
+}
+
+test "each sock has a tree of its own" {
+  tab = open_tab("/")
+  give(tab, kind_first_day)
+  expect tab.texts(css(".count")) == ["×2", "×1", "×1", "×1", "×1"]
+  tab.click(role(:tab, "Bobbin"))
+  expect tab.has_text(css(".mind"), "Bobbin's head is all fluff")
+  tab.click("Start the day")
+  give(tab, ["Feed"])
+  expect tab.texts(css(".count")) == ["×1"]
+
+  tab.click("Start over")
+  tab.click("Wash them")
+  expect tab.has_text(css(".mind"), "Argyle's head is all fluff")
+}
