@@ -1,11 +1,13 @@
 import icons { Icon }
 import widgets/dialog
 import ./art/sock { SockDefinitions }
+import ./inquiry
 import ./session
 import ./views/controls { Controls }
 import ./views/mind { Mind }
 import ./views/patience { PatienceSwitch }
 import ./views/stage { Stage }
+import ./views/why { Why }
 import ./words { hour_names }
 
 claim before session.start_over() { dialog.confirm returned true }
@@ -19,13 +21,14 @@ view Page() {
         <section class="patch playroom" aria-label="The laundry room">
           <p class="clock">"Day {session.current.day} · {time_of_day()}"</p>
           <Stage situations={session.current.situations()} round={session.round}/>
-          <Controls is_paused={ask_to_start_over.running}/>
+          <Controls is_paused={ask_to_start_over.running or inquiry.current is not none}/>
         </section>
       </div>
       <div class="column">
         <Mind/>
       </div>
     </main>
+    if inquiry.current is some(asked) { <Why asked={asked}/> }
     <dialog.ConfirmDialog/>
   </div>
 }

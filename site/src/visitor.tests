@@ -1,5 +1,7 @@
 // Steps that the page tests share.
-import test_tabs { BrowserTab }
+import json
+import test_tabs { BrowserTab, open_blank_tab }
+import ./rules/game { Move }
 
 pub const kind_first_day: List<Text> = ["Feed", "Play", "Cuddle", "Do nothing", "Feed", "Tuck in"]
 
@@ -10,4 +12,12 @@ pub fn give(tab: BrowserTab, cares: [Text]) {
     if tab.is_visible("Skip") { tab.click("Skip") }
     tab.click("Next")
   }
+}
+
+// Opens the page on a saved game.
+pub fn open_after(moves: List<Move>) -> BrowserTab {
+  tab = open_blank_tab()
+  tab.store(:local, "your-pets-pet", `{"moves":` + json.encode(moves) + `}`)
+  tab.visit("/")
+  tab
 }

@@ -87,6 +87,17 @@ pub fn habit_text(reasons: [Answer], care: Care) -> Text {
   "{condition}: {care_label(care).lower_ascii()}"
 }
 
+// As in "Crying, rumbling, cat".
+pub fn situation_text(situation: Situation) -> Text {
+  noticed = Question.all.reversed().filter(question => situation.answers(question))
+  list_text(noticed.map(question => Text(clue(question, true))))
+}
+
+pub fn occasion_text(occasion: Occasion) -> Text {
+  hour = occasion.hour else return "Day {occasion.day}, make-believe"
+  "Day {occasion.day}, {hour_names[hour].lower_ascii()}"
+}
+
 fn list_text(clues: [Text]) -> Text {
   clues[0] + clues[1..].map(later => ", {later.lower_ascii()}").join("")
 }

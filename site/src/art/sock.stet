@@ -3,7 +3,7 @@ import ../cast { Character }
 import ../rules/needs { is_met }
 import ../rules/situation { Example, Signal }
 
-pub type Face = crying | yawning | fidgeting | humming | happy | asleep | grumpy
+pub type Face = crying | yawning | fidgeting | humming | happy | asleep | grumpy | calm
 
 pub table face_for(signal: Signal) -> Face {
   :crying    => :crying
@@ -61,8 +61,8 @@ pub view Sock(who: Character, face: Face, is_rumbling: Bool = false) {
 pub view Portrait(who: Character) {
   <svg class="portrait" viewBox="-62 -204 166 210" aria-hidden="true">
     <Knitting who={who}/>
-    <Eyes face={:happy}/>
-    <Mouth face={:humming}/>
+    <Eyes face={:calm}/>
+    <Mouth face={:calm}/>
   </svg>
 }
 
@@ -117,7 +117,7 @@ view Mouth(face: Face) {
     :crying => <path class="open" d="M6-120q2-24 20-24t20 24q-20-6-40 0Z"/>
     :yawning => <ellipse class="open yawn" cx="26" cy="-133" rx="14" ry="17"/>
     :fidgeting => <path class="line" d="M6-130l8-6 8 6 8-6 8 6 8-6"/>
-    :humming | :asleep => <path class="line" d="M13-135q12 11 25 0"/>
+    :humming | :asleep | :calm => <path class="line" d="M13-135q12 11 25 0"/>
     :happy => <path class="open" d="M5-141q21 4 42 0q-3 22-21 22t-21-22Z"/>
     :grumpy => <path class="line" d="M10-126q15-15 31 0"/>
   }
@@ -144,5 +144,6 @@ view Flourish(face: Face) {
       d="M96-204l4 11 11 4-11 4-4 11-4-11-11-4 11-4ZM-70-196l3 7 7 3-7 3-3 7-3-7-7-3 7-3Z"
     />
     :grumpy => <text class="noise" x="84" y="-182">"?!"</text>
+    :calm => {}
   }
 }

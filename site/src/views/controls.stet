@@ -2,6 +2,7 @@
 import icons { Icon }
 import ../art/props { PropIcon }
 import ../cast { name_of }
+import ../inquiry
 import ../rules/family { Memory }
 import ../rules/needs { is_met }
 import ../rules/situation { Care }
@@ -101,6 +102,15 @@ view Outcomes(round: [Memory]) {
       <li class.is-missed={not is_met(memory.example)}>
         <Icon name={if is_met(memory.example) { icons.check } else { icons.x }}/>
         <span>{outcome_text(generation, memory.example)}</span>
+        if generation > 0 {
+          <button
+            class="small"
+            aria-label="Why did {name_of(generation - 1)} do that?"
+            on.click={inquiry.ask_about_memory(generation, memory)}
+          >
+            "Why?"
+          </button>
+        }
       </li>
     }
   </ul>

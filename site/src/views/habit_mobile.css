@@ -3,6 +3,8 @@
 .tag { fill: #fff; stroke: var(--ink); stroke-width: 1.5 }
 .question { fill: var(--ink); font-size: 14px; font-weight: 700 }
 .answer, .count { fill: #6f5e55; font-size: 12px }
+.charm { cursor: pointer }
+.charm:hover circle { stroke-width: 4 }
 .charm circle { fill: var(--met-tint); stroke: var(--met); stroke-width: 2 }
 .charm.is-shaky circle { fill: var(--missed-tint); stroke: var(--missed); stroke-dasharray: 6 3.2 }
 

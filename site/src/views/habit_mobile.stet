@@ -1,4 +1,5 @@
 import ../art/props { Prop }
+import ../inquiry
 import ../mobile { Ornament, lay_out, row_height }
 import ../rules/habits { Habit, Habits, fits }
 import ../rules/situation { Situation }
@@ -9,7 +10,7 @@ const least_width = 450
 const least_height = 170
 
 // The way that `lit` takes through the tree is picked out.
-pub view HabitMobile(habits: Habits, blind_spots: [Situation], lit: Situation?) {
+pub view HabitMobile(generation: Int, habits: Habits, blind_spots: [Situation], lit: Situation?) {
   live mobile = lay_out(habits)
 
   width = max(@mobile.width, least_width)
@@ -38,6 +39,7 @@ pub view HabitMobile(habits: Habits, blind_spots: [Situation], lit: Situation?) 
               habit={habit}
               label={habit_text(ornament.path, habit.care)}
               is_shaky={blind_spots.any(it => fits(it, ornament.path))}
+              on.pick={inquiry.ask_about_habit(generation, habit, ornament.path)}
             />
           }
         }
@@ -57,8 +59,17 @@ view Thread(ornament: Ornament) {
   }
 }
 
-view Charm(habit: Habit, label: Str, is_shaky: Bool) {
-  <g class="charm" class.is-shaky={is_shaky} role="img" aria-label={label}>
+view Charm(habit: Habit, label: Str, is_shaky: Bool, on.pick) {
+  <g
+    class="charm"
+    class.is-shaky={is_shaky}
+    role="button"
+    tabindex="0"
+    aria-label={label}
+    on.click={on.pick()}
+    on.keydown.enter.prevent={on.pick()}
+    on.keydown.space.prevent={on.pick()}
+  >
     <circle r="22"/>
     <g transform="scale(0.64)"><Prop care={habit.care}/></g>
     <text class="count" y="36">"×{habit.sources.size}"</text>

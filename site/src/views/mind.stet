@@ -46,9 +46,16 @@ view Learned(generation: Int, habits: Habits) {
     " situations right."
   </p>
   <Zoomable label="{name_of(generation)}'s decision tree" most={3.0}>
-    <HabitMobile habits={habits} blind_spots={@mistaken} lit={on_its_mind(generation)}/>
+    <HabitMobile
+      generation={generation}
+      habits={habits}
+      blind_spots={@mistaken}
+      lit={on_its_mind(generation)}
+    />
   </Zoomable>
-  <small class="muted">"A habit with a red ring would sometimes be wrong."</small>
+  <small class="muted">
+    "Pick a habit to see its examples. One with a dashed ring is sometimes wrong."
+  </small>
 }
 
 // The situation in which a sock has just given care, or else the one in which it has just had some.

@@ -1,0 +1,28 @@
+// What the player has asked "Why?" about.
+import ./rules/family { Memory }
+import ./rules/habits { Answer, Habit }
+import ./session
+
+// This is about a habit of the sock in `generation`, and perhaps about one `deed` that came of it.
+// It keeps its own copy of the memories, since another tab may start the game over meanwhile.
+pub data Inquiry {
+  memories: List<List<Memory>>,
+  generation: Int,
+  habit: Habit,
+  reasons: List<Answer>,
+  deed: Memory?,
+}
+
+pub var current: Inquiry? = none
+
+pub fn ask_about_habit(generation: Int, habit: Habit, reasons: [Answer], deed: Memory? = none) {
+  @current = Inquiry { memories: session.memories, generation, habit, reasons, deed }
+}
+
+// The generation is that of the sock who has this memory.
+pub fn ask_about_memory(generation: Int, memory: Memory) {
+  choice = memory.choice else return
+  ask_about_habit(generation - 1, choice.habit, choice.reasons, deed: copy memory)
+}
+
+pub fn close() { @current = none }

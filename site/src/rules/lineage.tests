@@ -1,0 +1,14 @@
+import ./game { replay }
+import ./players { kind_move, moves_until }
+
+test "every trail from the youngest goes through cited examples of the same care, to the player" {
+  memories = replay(moves_until(8, :asking, kind_move)).family.memories
+  for at, start in memories[3] {
+    trail = finish_trail(memories, 3, [at])
+    expect trail.size == 4
+    for step in 1..4 {
+      expect sources_of(memories[4 - step][trail[step - 1]]).has(trail[step])
+      expect memories[3 - step][trail[step]].example.care == start.example.care
+    }
+  }
+}

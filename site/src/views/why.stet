@@ -1,0 +1,78 @@
+// Traces a habit back to the player, as a strip of snapshots and as a tree of all its examples.
+import extra/tree_view
+import ../art/snapshot { Snapshot }
+import ../art/sock { Portrait }
+import ../cast { character, name_of }
+import ../inquiry { Inquiry }
+import ../rules/family { Memory }
+import ../rules/lineage { finish_trail, most_like, sources_of }
+import ../words { deed_text, habit_text, occasion_text, situation_text }
+import ./popup { Popup }
+
+pub view Why(asked: Inquiry) {
+  var picked: List<Int> = [first_source(asked)]
+  var open_ids = List<Text>()
+  live trail = finish_trail(asked.memories, asked.generation, @picked)
+
+  name = name_of(asked.generation)
+
+  <Popup title="Where did {name} get that idea?" on.close={inquiry.close()}>
+    <p class="belief">
+      <Portrait who={character(asked.generation)}/>
+      <q>"{habit_text(asked.reasons, asked.habit.care)}."</q>
+    </p>
+    <ol class="strip">
+      if asked.deed is some(deed) { <Frame generation={asked.generation + 1} memory={deed}/> }
+      for step, at in @trail key step {
+        generation = asked.generation - step
+        <Frame generation={generation} memory={asked.memories[generation][at]}/>
+      }
+    </ol>
+    <h3>"{name} learned this from {asked.habit.sources.size.with_noun("example", "examples")}"</h3>
+    <tree_view.Tree
+      class="sources"
+      label="Examples"
+      items={asked.habit.sources.map(at => source_item(asked, [at], @open_ids))}
+      selects_branches={true}
+      selected={id_of(@picked)}
+      on.select={@picked = trail_of(value)}
+      open={@open_ids}
+      on.open={@open_ids = value}
+    />
+  </Popup>
+}
+
+view Frame(generation: Int, memory: Memory) {
+  <li class.is-yours={generation == 0}>
+    <Snapshot generation={generation} example={memory.example}/>
+    <strong>{deed_text(generation, memory.example.care)}</strong>
+    <span>{situation_text(memory.example.situation)}</span>
+    <small>{occasion_text(memory.occasion)}</small>
+  </li>
+}
+
+fn first_source(asked: Inquiry) -> Int {
+  deed = asked.deed else return asked.habit.sources[0]
+  most_like(deed.example.situation, asked.memories[asked.generation], asked.habit.sources)
+}
+
+// The examples multiply with each generation, so only an open branch is given its children.
+fn source_item(asked: Inquiry, trail: [Int], open_ids: [Text]) -> tree_view.Item {
+  require trail.size <= asked.generation + 1
+  decreases asked.generation + 1 - trail.size
+
+  generation = asked.generation + 1 - trail.size
+  memory = asked.memories[generation][trail[trail.size - 1]]
+  shown_sources: List<Int> = if open_ids.has(id_of(trail)) { sources_of(memory) } else { [] }
+  tree_view.Item {
+    id: id_of(trail),
+    label: "{occasion_text(memory.occasion)}: {deed_text(generation, memory.example.care)}",
+    detail: situation_text(memory.example.situation),
+    is_branch: generation > 0,
+    children: shown_sources.map(at => source_item(asked, trail + [at], open_ids)),
+  }
+}
+
+fn id_of(trail: [Int]) -> Text { trail.map(at => "{at}").join("/") }
+
+fn trail_of(id: Str) -> List<Int> { id.split('/').list().filter_map(part => part.to_int()) }
