@@ -20,7 +20,7 @@ view Page() {
       <div class="column">
         <section class="patch playroom" aria-label="The laundry room">
           <p class="clock">"Day {session.current.day} · {time_of_day()}"</p>
-          <Stage situations={session.current.situations()} round={session.round}/>
+          <Stage/>
           <Controls is_paused={ask_to_start_over.running or inquiry.current is not none}/>
         </section>
       </div>

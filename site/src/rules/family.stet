@@ -81,12 +81,17 @@ fn care_from(caregiver: [Memory], situation: Situation, occasion: Occasion) -> M
   proved require caregiver.size > 0
   claim comes_from(result, caregiver) and result.example.situation == situation
 
-  habits = learn(examples_in(caregiver))
-  habit = habits.habit_for(situation)
-  Memory {
-    example: Example { situation, care: habit.care },
-    occasion,
-    choice: Choice { habit, reasons: habits.reasons_for(situation), examples_seen: caregiver.size },
+  choice = choose(caregiver, situation)
+  Memory { example: Example { situation, care: choice.habit.care }, occasion, choice }
+}
+
+// What a sock with these memories would do.
+pub fn choose(memories: [Memory], situation: Situation) -> Choice {
+  habits = learn(examples_in(memories))
+  Choice {
+    habit: habits.habit_for(situation),
+    reasons: habits.reasons_for(situation),
+    examples_seen: memories.size,
   }
 }
 

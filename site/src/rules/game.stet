@@ -74,6 +74,11 @@ pub fn Game.situations(self) -> List<Situation> {
   List.filled_by(@family.size(), generation => day_of(@day, generation)[@hour])
 }
 
+// The memories of each sock that has a smaller one to care for, or is about to adopt one.
+pub fn Game.caregivers(self) -> [List<Memory>] {
+  @family.memories[..min(@family.size(), full_family - 1)]
+}
+
 // How many of a sock's needs were met on a day. Make-believe doesn't count.
 pub fn Game.needs_met(self, generation: Int, day: Int) -> Int {
   @family.memories[generation].count(memory => {

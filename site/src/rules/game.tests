@@ -1,5 +1,5 @@
 import ./habits { Answer }
-import ./players { kind_move, moves_until }
+import ./players { kind_move, moves_until, teaching_move }
 
 fn kind_game(day: Int, phase: Phase) -> Game { replay(moves_until(day, phase, kind_move)) }
 
@@ -56,4 +56,33 @@ test "a player who only feeds raises a family that only feeds, and doesn't win" 
 
   expect game.won_on is none
   expect game.family.memories[3].all(memory => memory.example.care == :feed)
+}
+
+fn day_won_by_teaching(take game: Game) -> Int? {
+  while game.won_on is none and game.day <= 40 { game.play(teaching_move(game)) }
+  game.won_on
+}
+
+// Gives this care at the first hours of a game, whatever the pet needs.
+fn careless_game(cares: [Care]) -> Game {
+  var game = Game {}
+  for care in cares {
+    while game.phase != :asking { game.play(kind_move(game)) }
+    game.play(:care(care))
+  }
+
+  game
+}
+
+test "acting out each day's muddles wins on the fifth day" {
+  expect day_won_by_teaching(Game {}) == 5
+}
+
+test "a family can recover from four days of nothing but one kind of care" {
+  days = Care.all.filter_map(care => day_won_by_teaching(careless_game(List.filled(24, care))))
+  expect days == [10, 9, 12, 12, 13]
+}
+
+test "a family can recover from any start" (cares: [Care; 24]) {
+  expect day_won_by_teaching(careless_game(cares)) is not none
 }

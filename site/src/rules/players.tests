@@ -1,6 +1,8 @@
 // Pretend players, for other tests to use.
 import ./game { Game, Move, Phase, replay }
 import ./needs { need_in }
+import ./report { muddles }
+import ./situation { Example }
 
 // Always gives the pet what it needs, but never plays make-believe.
 pub fn kind_move(game: Game) -> Move {
@@ -9,6 +11,13 @@ pub fn kind_move(game: Game) -> Move {
     :bedtime => :sleep
     else => :go_on
   }
+}
+
+// Is kind, and also acts out the day's muddles at bedtime.
+pub fn teaching_move(game: Game) -> Move {
+  if game.phase != :bedtime or game.pretends_left == 0 { return kind_move(game) }
+  situation = muddles(game).first() else return :sleep
+  :pretend(Example { situation, care: need_in(situation).care })
 }
 
 pub fn moves_until(day: Int, phase: Phase, choose: fn(Game) -> Move) -> List<Move> {

@@ -1,9 +1,27 @@
 // How well the socks are doing. This is for the player's eyes, and the socks never learn from it.
+import ./family { habits_from }
+import ./game { Game }
 import ./habits { Habits }
-import ./needs { need_in }
+import ./needs { is_met, need_in }
 import ./situation { Situation, all_situations }
 
 // The situations in which these habits give the wrong care.
 pub fn blind_spots(habits: Habits) -> List<Situation> {
   all_situations.filter(situation => habits.habit_for(situation).care != need_in(situation).care)
+}
+
+// The situations that went wrong today, and that some caregiver would still get wrong. A sock may
+// have outgrown its mistake by bedtime, but the one below it will still have the bad example.
+pub fn muddles(game: Game) -> List<Situation> {
+  still_wrong = game.caregivers().filter_map(own => habits_from(own)).flat_map(blind_spots)
+  var found = List<Situation>()
+  for memories in game.family.memories {
+    for memory in memories {
+      if memory.occasion.day != game.day or is_met(memory.example) { continue }
+      situation = memory.example.situation
+      if still_wrong.has(situation) and not found.has(situation) { found.push(situation) }
+    }
+  }
+
+  found
 }

@@ -8,6 +8,7 @@ import ../rules/needs { is_met }
 import ../rules/situation { Care }
 import ../session
 import ../words { care_label, mood_text, outcome_text, room_text }
+import ./bedtime { Bedtime }
 import ./patience { Patience }
 
 pub view Controls(is_paused: Bool) {
@@ -15,11 +16,7 @@ pub view Controls(is_paused: Bool) {
     match session.current.phase {
       :asking | :watching | :pretending => <Caring/>
       :adopting => <Adoption/>
-      :bedtime => {
-        <Prompt title="It's bedtime." detail="Tomorrow is another day.">
-          <button class="primary" on.click={session.play(:sleep)}>"Lights out"</button>
-        </Prompt>
-      }
+      :bedtime => <Bedtime/>
       :celebrating => {
         <Prompt title="They got through the day!" detail="Every need was met.">
           <GoOn label="Keep playing"/>

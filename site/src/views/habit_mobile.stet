@@ -7,18 +7,21 @@ import ../words { clue, habit_text }
 
 // A small tree hangs in the middle of this much space, so that it isn't blown up to fill the panel.
 const least_width = 450
-const least_height = 170
+const least_height = 130
+
+const room_above = 36
+const room_below = 78  // This is enough for the zoom buttons too.
 
 // The way that `lit` takes through the tree is picked out.
 pub view HabitMobile(generation: Int, habits: Habits, blind_spots: [Situation], lit: Situation?) {
   live mobile = lay_out(habits)
 
   width = max(@mobile.width, least_width)
-  height = max(@mobile.height, least_height) + 110
+  height = max(@mobile.height, least_height) + room_above + room_below
 
   <svg
     class="mobile"
-    viewBox="{(@mobile.width - width) / 2} -40 {width} {height}"
+    viewBox="{(@mobile.width - width) / 2} {-room_above} {width} {height}"
     role="group"
     aria-label="Habits"
   >

@@ -3,6 +3,7 @@ import extra/zoomable { Zoomable }
 import widgets/tabs
 import ../art/sock { Portrait }
 import ../cast { character, name_of }
+import ../make_believe
 import ../rules/family { habits_from }
 import ../rules/habits { Habits }
 import ../rules/report { blind_spots }
@@ -53,13 +54,12 @@ view Learned(generation: Int, habits: Habits) {
       lit={on_its_mind(generation)}
     />
   </Zoomable>
-  <small class="muted">
-    "Pick a habit to see its examples. One with a dashed ring is sometimes wrong."
-  </small>
+  <small class="muted">"Pick a habit to see its examples. Dashed ones are sometimes wrong."</small>
 }
 
-// The situation in which a sock has just given care, or else the one in which it has just had some.
+// By day, that's the situation in which a sock has just given care, or else has just had some.
 fn on_its_mind(generation: Int) -> Situation? {
+  if session.current.phase == :bedtime { return make_believe.scene }
   if session.round.get(generation + 1) is some(given) { return given.example.situation }
   session.round.get(generation)?.example.situation
 }

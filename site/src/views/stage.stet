@@ -2,34 +2,48 @@ import ../art/props { Mitten, Prop }
 import ../art/room { Room }
 import ../art/sock { Sock, face_after, face_for }
 import ../cast { character }
-import ../rules/family { Choice, Memory }
+import ../make_believe
+import ../rules/family { Choice, Memory, choose }
 import ../rules/situation { Situation }
+import ../session
 import ../words { care_label, main_reason, room_text }
 
 // Where each generation stands in a full family. A smaller family moves over, toward the middle.
 const spots = [215, 425, 590, 720]
 const shift_for_each_missing = 55
 
-// There's a situation for each sock, and `round` has the care that's been given so far.
-pub view Stage(situations: [Situation], round: [Memory]) {
-  shift = (spots.size - situations.size) * shift_for_each_missing
+live situations: List<Situation> = match session.current.phase {
+  :bedtime => List.filled(session.memories.size, make_believe.scene)
+  :pretending => List.filled(session.memories.size, session.round[0].example.situation)
+  else => session.current.situations()
+}
+
+// While a scene is being set, the caregivers say what they'd do in it.
+live thoughts: List<Choice> = if session.current.phase == :bedtime {
+  session.current.caregivers().map(own => choose(own, make_believe.scene))
+} else {
+  session.round.filter_map(memory => memory.choice)
+}
+
+pub view Stage() {
+  shift = (spots.size - @situations.size) * shift_for_each_missing
 
   <svg
     class="stage"
     viewBox="0 0 800 380"
     role="img"
-    aria-label="The laundry room. {room_text(situations[0])}"
+    aria-label="The laundry room. {room_text(@situations[0])}"
   >
-    <Room situation={situations[0]}>
+    <Room situation={@situations[0]}>
       <g class="family" style.translate="{shift}px 350px">
-        <g class="hand" class.is-giving={is_busy(round.first())}><Mitten/></g>
-        for generation, situation in situations key generation {
+        <g class="hand" class.is-giving={is_busy(session.round.first())}><Mitten/></g>
+        for generation, situation in @situations key generation {
           <g transform="translate({spots[generation]} 0)">
             <Member
               generation={generation}
               situation={situation}
-              received={round.get(generation)}
-              given={round.get(generation + 1)}
+              received={session.round.get(generation)}
+              given={session.round.get(generation + 1)}
             />
           </g>
         }
@@ -64,7 +78,7 @@ view Member(generation: Int, situation: Situation, received: read Memory?, given
       <g class="gift"><Prop care={memory.example.care}/></g>
     </g>
   }
-  if given?.choice is some(choice) {
+  if @thoughts.get(generation) is some(choice) {
     <g transform="translate({18.0 * who.scale} {-218.0 * who.scale})"><Thought choice={choice}/></g>
   }
 }
