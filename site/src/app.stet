@@ -1,11 +1,14 @@
 import icons { Icon }
 import widgets/dialog
+import widgets/tooltips
 import ./art/sock { SockDefinitions }
 import ./inquiry
 import ./session
+import ./views/care_label { CareLabel }
 import ./views/controls { Controls }
 import ./views/mind { Mind }
 import ./views/patience { PatienceSwitch }
+import ./views/quilt { Quilt }
 import ./views/stage { Stage }
 import ./views/why { Why }
 import ./words { hour_names }
@@ -23,12 +26,15 @@ view Page() {
           <Stage/>
           <Controls is_paused={ask_to_start_over.running or inquiry.current is not none}/>
         </section>
+        <CareLabel/>
       </div>
       <div class="column">
+        <Quilt/>
         <Mind/>
       </div>
     </main>
     if inquiry.current is some(asked) { <Why asked={asked}/> }
+    <tooltips.Tooltips/>
     <dialog.ConfirmDialog/>
   </div>
 }

@@ -7,7 +7,7 @@ import ./rules/situation { Care, Example, Question, Situation }
 
 pub const hour_names: List<Text> = ["Sunrise", "Morning", "Noon", "Teatime", "Evening", "Night"]
 
-pub table care_label(care: Care) -> Str {
+pub table care_title(care: Care) -> Str {
   :feed    => "Feed"
   :cuddle  => "Cuddle"
   :play    => "Play"
@@ -84,7 +84,7 @@ pub fn main_reason(choice: Choice) -> Text {
 pub fn habit_text(reasons: [Answer], care: Care) -> Text {
   clues = reasons.map(reason => Text(clue(reason.question, reason.is_yes)))
   condition = if clues.is_empty() { "Whatever happens" } else { list_text(clues) }
-  "{condition}: {care_label(care).lower_ascii()}"
+  "{condition}: {care_title(care).lower_ascii()}"
 }
 
 // As in "Crying, rumbling, cat".

@@ -7,7 +7,7 @@ import ../rules/family { Memory }
 import ../rules/needs { is_met }
 import ../rules/situation { Care }
 import ../session
-import ../words { care_label, mood_text, outcome_text, room_text }
+import ../words { care_title, mood_text, outcome_text, room_text }
 import ./bedtime { Bedtime }
 import ./patience { Patience }
 
@@ -87,7 +87,7 @@ pub view CareButtons(chosen: Care?, on.choose: Care) {
         disabled={chosen is not none}
         on.click={on.choose(care)}
       >
-        <PropIcon care={care}/>{care_label(care)}
+        <PropIcon care={care}/>{care_title(care)}
       </button>
     }
   </div>

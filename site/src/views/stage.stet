@@ -6,7 +6,7 @@ import ../make_believe
 import ../rules/family { Choice, Memory, choose }
 import ../rules/situation { Situation }
 import ../session
-import ../words { care_label, main_reason, room_text }
+import ../words { care_title, main_reason, room_text }
 
 // Where each generation stands in a full family. A smaller family moves over, toward the middle.
 const spots = [215, 425, 590, 720]
@@ -88,6 +88,6 @@ view Thought(choice: Choice) {
   <g class="thought">
     <path d="M0 0l-16-13h-52q-14 0-14-14v-24q0-14 14-14h108q14 0 14 14v24q0 14-14 14h-38Z"/>
     <text x="-14" y="-44">{main_reason(choice)}</text>
-    <text class="decision" x="-14" y="-23">"{care_label(choice.habit.care)}!"</text>
+    <text class="decision" x="-14" y="-23">"{care_title(choice.habit.care)}!"</text>
   </g>
 }

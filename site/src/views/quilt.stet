@@ -1,0 +1,78 @@
+// Today's care, with a row for each caregiver and a square for each hour.
+import icons { Icon }
+import ../art/props { PropIcon }
+import ../cast { caregiver_of, name_of }
+import ../inquiry
+import ../rules/days { hours_in_day }
+import ../rules/family { Memory }
+import ../rules/game { full_family }
+import ../rules/needs { is_met }
+import ../rules/report { daytime }
+import ../session
+import ../words { hour_names, outcome_text }
+
+pub view Quilt() {
+  <section class="patch quilt" aria-label="Today's quilt">
+    <h2>"Today's quilt"</h2>
+    <p class="goal">{goal()}</p>
+    <ul>
+      for generation, memories in session.memories key generation {
+        <QuiltRow generation={generation} today={daytime(memories, session.current.day)}/>
+      }
+    </ul>
+  </section>
+}
+
+fn goal() -> Text {
+  if session.current.won_on is some(day) {
+    return "They first got through a whole day on day {day}."
+  }
+
+  size = session.memories.size
+  if size == 1 { return "Six moments, and one sock. How hard can it be?" }
+  if size < full_family {
+    return "Raise three tiny caregivers who can get through a whole day."
+  }
+
+  "To win, Argyle, Bobbin and Tuft must each meet all six needs."
+}
+
+view QuiltRow(generation: Int, today: [Memory]) {
+  <li>
+    <span class="pair"><strong>{caregiver_of(generation)}</strong>" → {name_of(generation)}"</span>
+    for hour in 0..hours_in_day {
+      if today.get(hour) is some(memory) {
+        <Square generation={generation} hour={hour} memory={memory}/>
+      } else {
+        <span class="square is-blank" class.is-now={hour == session.current.hour}></span>
+      }
+    }
+    <span class="score">"{today.count(memory => is_met(memory.example))}/{hours_in_day}"</span>
+  </li>
+}
+
+view Square(generation: Int, hour: Int, memory: Memory) {
+  label = "{hour_names[hour]}: {outcome_text(generation, memory.example)}"
+
+  if generation == 0 {
+    <span class="square" role="img" aria-label={label} data-tip={label}>
+      <Cloth memory={memory}/>
+    </span>
+  } else {
+    <button
+      class="plain square"
+      aria-label={label}
+      data-tip={label}
+      on.click={inquiry.ask_about_memory(generation, memory)}
+    >
+      <Cloth memory={memory}/>
+    </button>
+  }
+}
+
+view Cloth(memory: Memory) {
+  <span class="cloth" class.is-missed={not is_met(memory.example)}>
+    <PropIcon care={memory.example.care}/>
+    if not is_met(memory.example) { <span class="cross"><Icon name={icons.x}/></span> }
+  </span>
+}

@@ -1,0 +1,30 @@
+import test_tabs { css, open_tab, wait }
+import ../rules/players { kind_move, moves_until }
+import ../visitor { give, open_after }
+
+with test_tabs
+
+test "the quilt counts the needs that were met, and the label lists those that were seen" {
+  tab = open_tab("/")
+  expect tab.texts(css(".score")) == ["0/6"] and tab.count(css(".unknown")) == 7
+  give(tab, ["Feed", "Feed", "Cuddle"])
+  expect tab.texts(css(".score")) == ["2/6"] and tab.count(css(".quilt .cross")) == 1
+  expect tab.texts(css(".care-label dd")) == ["Feed", "Cuddle", "?", "?", "?", "Play", "?"]
+}
+
+test "a new day has a new quilt, whose squares wait for the stage and can be traced" {
+  tab = open_after(moves_until(2, :asking, kind_move))
+  tab.click("Feed")
+  expect tab.count(css(".cloth")) == 1
+  wait(2s)
+  expect tab.texts(css(".pair")) == ["You → Argyle", "Argyle → Bobbin"]
+  expect tab.texts(css(".score")) == ["1/6", "0/6"]
+  tab.click("Sunrise: Argyle fed Bobbin, who was lonely and wanted a cuddle.")
+  expect tab.texts(css(".belief q")) == ["Cat: feed."]
+}
+
+test "make-believe adds nothing to the quilt" {
+  tab = open_after(moves_until(2, :bedtime, kind_move))
+  give(tab, ["Cuddle"])
+  expect tab.texts(css(".score")) == ["6/6", "3/6"]
+}
