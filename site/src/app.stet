@@ -6,6 +6,7 @@ import ./inquiry
 import ./session
 import ./views/care_label { CareLabel }
 import ./views/controls { Controls }
+import ./views/diary { Diary }
 import ./views/mind { Mind }
 import ./views/patience { PatienceSwitch }
 import ./views/quilt { Quilt }
@@ -24,7 +25,7 @@ view Page() {
         <section class="patch playroom" aria-label="The laundry room">
           <p class="clock">"Day {session.current.day} · {time_of_day()}"</p>
           <Stage/>
-          <Controls is_paused={ask_to_start_over.running or inquiry.current is not none}/>
+          <Controls is_paused={ask_to_start_over.running or inquiry.is_open}/>
         </section>
         <CareLabel/>
       </div>
@@ -33,6 +34,7 @@ view Page() {
         <Mind/>
       </div>
     </main>
+    if inquiry.diary_generation is some(generation) { <Diary generation={generation}/> }
     if inquiry.current is some(asked) { <Why asked={asked}/> }
     <tooltips.Tooltips/>
     <dialog.ConfirmDialog/>

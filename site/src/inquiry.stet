@@ -1,4 +1,4 @@
-// What the player has asked "Why?" about.
+// What the player is looking into: a sock's diary, the reason for a habit, or both.
 import ./rules/family { Memory }
 import ./rules/habits { Answer, Habit }
 import ./session
@@ -14,6 +14,8 @@ pub data Inquiry {
 }
 
 pub var current: Inquiry? = none
+pub var diary_generation: Int? = none
+pub live is_open = @current is not none or @diary_generation is not none
 
 pub fn ask_about_habit(generation: Int, habit: Habit, reasons: [Answer], deed: Memory? = none) {
   @current = Inquiry { memories: session.memories, generation, habit, reasons, deed }
@@ -26,3 +28,7 @@ pub fn ask_about_memory(generation: Int, memory: Memory) {
 }
 
 pub fn close() { @current = none }
+
+pub fn open_diary(generation: Int) { @diary_generation = generation }
+
+pub fn close_diary() { @diary_generation = none }

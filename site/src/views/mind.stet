@@ -3,6 +3,7 @@ import extra/zoomable { Zoomable }
 import widgets/tabs
 import ../art/sock { Portrait }
 import ../cast { character, name_of }
+import ../inquiry
 import ../make_believe
 import ../rules/family { habits_from }
 import ../rules/habits { Habits }
@@ -41,11 +42,18 @@ pub view Mind() {
 view Learned(generation: Int, habits: Habits) {
   live mistaken = blind_spots(habits)
 
-  <p class="readiness">
-    "{name_of(generation)} would get "
-    <strong>"{all_situations.size - @mistaken.size} of {all_situations.size}"</strong>
-    " situations right."
-  </p>
+  total = all_situations.size
+
+  <div class="readiness">
+    <span>
+      "{name_of(generation)} would get "
+      <strong>"{total - @mistaken.size} of {total}"</strong>
+      " situations right."
+    </span>
+    <button class="small" on.click={inquiry.open_diary(generation)}>
+      {session.memories[generation].size.with_noun("memory", "memories")}
+    </button>
+  </div>
   <Zoomable label="{name_of(generation)}'s decision tree" most={3.0}>
     <HabitMobile
       generation={generation}

@@ -1,0 +1,1 @@
+.deed { display: flex; align-items: center; gap: .5rem; --prop-size: 1.4rem }

@@ -1,0 +1,28 @@
+import test_tabs { css, open_tab, wait }
+import ../rules/players { kind_move, moves_until }
+import ../visitor { give, open_after }
+
+with test_tabs
+
+test "the diary lists what the player did, newest first, and the pet waits while it's read" {
+  tab = open_tab("/")
+  give(tab, ["Feed", "Do nothing"])
+  tab.click("2 memories")
+  expect tab.texts(css("td")).filter(text => not text.is_empty()) == [
+    "2", "Day 1, morning", "Fidgeting", "You did nothing for Argyle", "Misleading",
+    "1", "Day 1, sunrise", "Crying, rumbling, cat", "You fed Argyle", "Good",
+  ]
+  wait(1m)
+  tab.press("escape")
+  expect not tab.is_disabled("Cuddle")
+}
+
+test "a replaced memory is kept, and can still be traced" {
+  tab = open_after(moves_until(2, :bedtime, kind_move))
+  give(tab, ["Cuddle"])
+  tab.click("Bobbin")
+  tab.click("7 memories")
+  expect tab.has_text(css("tr", showing: "Day 2, sunrise"), "Replaced")
+  tab.click("Why memory 1?")
+  expect tab.texts(css(".belief q")) == ["Cat: feed."]
+}
