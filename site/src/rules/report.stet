@@ -30,3 +30,15 @@ pub fn muddles(game: Game) -> List<Situation> {
 pub fn daytime(memories: [Memory], day: Int) -> List<Memory> {
   memories.filter(memory => memory.occasion.day == day and memory.occasion.hour is not none)
 }
+
+pub data Quirk { generation: Int, situation: Situation }
+
+// Something that the youngest imperfect caregiver would still get wrong.
+pub fn last_quirk(game: Game) -> Quirk? {
+  for generation, memories in reverse game.caregivers() {
+    habits = habits_from(memories) else continue
+    if blind_spots(habits).first() is some(situation) { return Quirk { generation, situation } }
+  }
+
+  none
+}

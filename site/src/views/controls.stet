@@ -9,6 +9,7 @@ import ../rules/situation { Care }
 import ../session
 import ../words { care_title, mood_text, outcome_text, room_text }
 import ./bedtime { Bedtime }
+import ./milestones { Adoption, Celebration }
 import ./patience { Patience }
 
 pub view Controls(is_paused: Bool) {
@@ -17,11 +18,7 @@ pub view Controls(is_paused: Bool) {
       :asking | :watching | :pretending => <Caring/>
       :adopting => <Adoption/>
       :bedtime => <Bedtime/>
-      :celebrating => {
-        <Prompt title="They got through the day!" detail="Every need was met.">
-          <GoOn label="Keep playing"/>
-        </Prompt>
-      }
+      :celebrating => <Celebration/>
     }
     if session.current.phase == :asking { <Patience is_paused={is_paused}/> }
   </div>
@@ -50,19 +47,6 @@ view Caring() {
 fn verdict(yours: Memory) -> Str {
   if session.was_too_slow { return "The moment passed." }
   if is_met(yours.example) { "Just right." } else { "Not quite." }
-}
-
-view Adoption() {
-  youngest = session.current.family.size() - 1
-  parent = name_of(youngest - 1)
-  teacher = if youngest == 1 { "you" } else { name_of(youngest - 2) }
-
-  <Prompt
-    title="{parent} has adopted {name_of(youngest)}!"
-    detail="A smaller sock fell out of the dryer. All that {parent} knows about raising one, it learned from {teacher}. You can only watch."
-  >
-    <GoOn label="Start the day"/>
-  </Prompt>
 }
 
 pub view Prompt(title: Str, detail: Str, children: view()) {

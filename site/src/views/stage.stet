@@ -1,3 +1,4 @@
+import ../art/confetti { Confetti }
 import ../art/props { Mitten, Prop }
 import ../art/room { Room }
 import ../art/sock { Sock, face_after, face_for }
@@ -48,6 +49,7 @@ pub view Stage() {
           </g>
         }
       </g>
+      if session.current.phase == :celebrating { <Confetti/> }
     </Room>
   </svg>
 }
@@ -58,18 +60,15 @@ fn is_busy(given: read Memory?) -> Bool {
 
 view Member(generation: Int, situation: Situation, received: read Memory?, given: read Memory?) {
   who = character(generation)
-  face = if received is some(memory) {
-    face_after(memory.example)
-  } else {
-    face_for(situation.signal)
-  }
+  is_party = session.current.phase is :adopting | :celebrating
+  mood = received.map(memory => face_after(memory.example)) else face_for(situation.signal)
 
   <g transform="scale({who.scale})">
     <g class="member" class.is-giving={is_busy(given)}>
       <Sock
         who={who}
-        face={face}
-        is_rumbling={situation.is_rumbling and received?.example.care != :feed}
+        face={if is_party { :happy } else { mood }}
+        is_rumbling={situation.is_rumbling and received?.example.care != :feed and not is_party}
       />
     </g>
   </g>

@@ -1,0 +1,27 @@
+import test_tabs { css }
+import ../rules/players { moves_until, teaching_move }
+import ../visitor { open_after }
+
+with test_tabs
+
+test "a perfect day is celebrated, and then the game goes on" {
+  moves = moves_until(5, :celebrating, teaching_move)
+  tab = open_after(moves[..moves.size - 1])
+  tab.click("Next")
+  expect tab.texts(css(".score")) == ["6/6", "6/6", "6/6", "6/6"]
+  expect tab.count(css(".stage .is-happy")) == 4
+
+  // Argyle had five days, Bobbin four, Tuft three and Lint two. The last three nights had three
+  // scenes, two and one. So that's 30 + 6, and then (24 + 6) + (18 + 3) + (12 + 1).
+  expect tab.texts(css(".prompt p"))
+    == ["It took 5 days. You set 36 examples, and they handed down 64 more."]
+
+  expect tab.texts(css(".heirloom q")) == ["Yawning, dark? Play!"]
+  tab.click("Why?")
+  expect tab.is_visible("Where did Tuft get that idea?")
+  tab.click("Close")
+  tab.click("Keep playing")
+  tab.click("Lights out")
+  expect tab.texts(css(".goal")) == ["They first got through a whole day on day 5."]
+  expect tab.texts(css(".clock")) == ["Day 6 · Sunrise"]
+}
