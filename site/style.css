@@ -44,3 +44,8 @@ main { display: grid; grid-template-columns: minmax(0, 3fr) minmax(0, 2fr); gap:
   .page { max-width: 48rem; padding-inline: .6rem }
   main { grid-template-columns: minmax(0, 1fr) }
 }
+
+@media (width < 40rem) {
+  .clock { position: static; border-radius: 0; text-align: center }
+  .patch:not(.playroom) { padding-inline: 1rem }
+}

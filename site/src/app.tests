@@ -1,5 +1,7 @@
 import test_tabs { css, open_tab, wait }
-import ./visitor { give, kind_first_day }
+import ./rules/game { Phase }
+import ./rules/players { kind_move, moves_until }
+import ./visitor { give, kind_first_day, open_after }
 
 with test_tabs
 
@@ -76,4 +78,13 @@ test "the game goes on with a damaged save, and with no room to save" {
   tab.set_storage_full(true)
   give(tab, ["Feed", "Play"])
   expect tab.texts(css(".clock")) == ["Day 1 · Noon"]
+}
+
+test "a full family fits a phone, and the clock doesn't cover the stage" {
+  tab = open_after(moves_until(4, each(Phase.watching, Phase.bedtime), kind_move))
+  tab.resize(360, 740)
+  expect not tab.overflows_horizontally(css("html"))
+    and not tab.overflows_horizontally(css(".playroom"))
+  clock = tab.bounding_box(css(".clock"))
+  expect clock.y + clock.height <= tab.bounding_box(css(".stage")).y
 }

@@ -1,4 +1,5 @@
-.mobile { display: block; width: 100%; background: var(--paper); text-anchor: middle }
+/* The padding leaves room for the zoom buttons. */
+.mobile { display: block; width: 100%; padding-bottom: 2.6rem; background: var(--paper); text-anchor: middle }
 .thread { fill: none; stroke: #bfa98a; stroke-width: 2; stroke-linecap: round }
 .tag { fill: #fff; stroke: var(--ink); stroke-width: 1.5 }
 .question { fill: var(--ink); font-size: 14px; font-weight: 700 }

@@ -10,7 +10,7 @@ const least_width = 450
 const least_height = 130
 
 const room_above = 36
-const room_below = 78  // This is enough for the zoom buttons too.
+const room_below = 42
 
 // The way that `lit` takes through the tree is picked out.
 pub view HabitMobile(generation: Int, habits: Habits, blind_spots: [Situation], lit: Situation?) {

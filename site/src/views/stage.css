@@ -7,6 +7,10 @@
 .thought text { fill: var(--ink); font-size: 16px; text-anchor: middle }
 .thought .decision { font: 700 19px var(--font-heading) }
 
+@media (width < 40rem) {
+  .thought { scale: 1.22 }
+}
+
 @media (prefers-reduced-motion: no-preference) {
   .family { transition: translate .8s ease-in-out }
   .hand, .member { transition: translate .35s, rotate .35s }

@@ -1,5 +1,5 @@
 .belief { display: flex; align-items: center; gap: .6rem; color: var(--ink); font: italic 1.15rem var(--font-heading) }
-h3 { font-size: .95rem }
+h3 { display: inline; margin-right: .6rem; font-size: .95rem }
 .sources { max-height: 13rem }
 
 .strip { display: flex; justify-content: center; gap: 3.6rem; margin-block: 1.2rem; padding: 0; list-style: none }

@@ -10,9 +10,10 @@ import ../words { deed_text, habit_text, occasion_text, situation_text }
 import ./popup { Popup }
 
 pub view Why(asked: Inquiry) {
-  var picked: List<Int> = [first_source(asked)]
+  var picked: Text? = none
   var open_ids = List<Text>()
-  live trail = finish_trail(asked.memories, asked.generation, @picked)
+  live begun: List<Int> = if @picked is some(id) { trail_of(id) } else { [first_source(asked)] }
+  live trail = finish_trail(asked.memories, asked.generation, @begun)
 
   name = name_of(asked.generation)
 
@@ -29,13 +30,14 @@ pub view Why(asked: Inquiry) {
       }
     </ol>
     <h3>"{name} learned this from {asked.habit.sources.size.with_noun("example", "examples")}"</h3>
+    <small class="muted">"Pick one to follow it back to you."</small>
     <tree_view.Tree
       class="sources"
       label="Examples"
       items={asked.habit.sources.map(at => source_item(asked, [at], @open_ids))}
       selects_branches={true}
-      selected={id_of(@picked)}
-      on.select={@picked = trail_of(value)}
+      selected={@picked}
+      on.select={@picked = value}
       open={@open_ids}
       on.open={@open_ids = value}
     />
