@@ -3,6 +3,7 @@ import widgets/dialog
 import widgets/tooltips
 import ./art/sock { SockDefinitions }
 import ./inquiry
+import ./keys
 import ./session
 import ./views/care_label { CareLabel }
 import ./views/controls { Controls }
@@ -17,7 +18,7 @@ import ./words { hour_names }
 claim before session.start_over() { dialog.confirm returned true }
 
 view Page() {
-  <div class="page light">
+  <div class="page light" on.keydown={keys.press(event)}>
     <SockDefinitions/>
     <Masthead/>
     <main>

@@ -88,3 +88,31 @@ test "a full family fits a phone, and the clock doesn't cover the stage" {
   clock = tab.bounding_box(css(".clock"))
   expect clock.y + clock.height <= tab.bounding_box(css(".stage")).y
 }
+
+test "the game can be played by the keys alone, and a key that's pressed twice counts once" {
+  tab = open_tab("/")
+  for key in ["1", "3", "2", "5", "1", "4"] {
+    tab.press(key)
+    tab.press("1")
+    tab.press("enter")
+  }
+
+  expect tab.is_visible("6 memories")
+  tab.press("enter")
+  for _ in 0..6 {
+    for key in ["1", "enter", "enter"] { tab.press(key) }
+  }
+
+  tab.press("5")
+  expect tab.texts(css(".clock")) == ["Day 2 · Make-believe"]
+  expect tab.has_text(css(".outcomes"), "You did nothing for Argyle")
+}
+
+test "a key that's pressed in a dialog teaches nothing" {
+  tab = open_tab("/")
+  give(tab, ["Feed"])
+  tab.click("1 memory")
+  tab.press("1")
+  tab.click("Close")
+  expect tab.is_visible("1 memory")
+}

@@ -7,10 +7,14 @@
 
 .cares { display: grid; grid-template-columns: repeat(4, 1fr) 1.2fr; gap: .5rem; --prop-size: 2.2rem }
 .cares button {
-  display: flex; align-items: center; justify-content: center; gap: .4rem;
+  position: relative; display: flex; align-items: center; justify-content: center; gap: .4rem;
   padding: .55rem .25rem; border: 2px solid var(--ink); border-radius: .9rem;
   background: #fff; box-shadow: 0 3px 0 var(--ink); font-weight: 700; white-space: nowrap;
   cursor: pointer; transition: translate .1s, box-shadow .1s, opacity .2s;
+}
+.cares button::before {
+  content: attr(aria-keyshortcuts) / ""; position: absolute; top: 1px; right: 7px;
+  color: var(--muted-foreground); font-size: .7rem; font-weight: 400;
 }
 .cares button:enabled:hover { background: var(--highlight) }
 .cares button:enabled:active, .cares button:disabled { translate: 0 3px; box-shadow: none }
@@ -31,5 +35,6 @@
   .prompt { min-height: 5.2rem }
   .prompt h2 { font-size: 1.1rem }
   .cares { gap: .3rem }
+  .cares button::before { content: none }
   .cares button { flex-direction: column; gap: .1rem; font-size: .72rem }
 }

@@ -3,6 +3,7 @@ import icons { Icon }
 import ../art/props { PropIcon }
 import ../cast { name_of }
 import ../inquiry
+import ../keys { key_for }
 import ../rules/family { Memory }
 import ../rules/needs { is_met }
 import ../rules/situation { Care }
@@ -67,6 +68,7 @@ pub view CareButtons(chosen: Care?, on.choose: Care) {
     for care in Care.all {
       <button
         class="plain"
+        aria-keyshortcuts={key_for(care)}
         class.is-chosen={chosen == care}
         disabled={chosen is not none}
         on.click={on.choose(care)}
