@@ -116,3 +116,17 @@ test "a key that's pressed in a dialog teaches nothing" {
   tab.click("Close")
   expect tab.is_visible("1 memory")
 }
+
+test "the end of a round leaves the focus where the player put it" {
+  tab = open_after(moves_until(3, :asking, kind_move))
+  tab.click("Feed")
+  tab.click("Bobbin")
+  wait(5s)
+  expect tab.is_visible("Next") and tab.is_focused("Bobbin")
+}
+
+test "no clicking about breaks the page" {
+  set_time_limit(120s)
+  tab = open_after(moves_until(4, each(Phase.asking, Phase.bedtime), kind_move))
+  tab.run_random_steps(60)
+}

@@ -28,11 +28,7 @@ pub view Controls(is_paused: Bool) {
 view Caring() {
   if session.round.first() is some(yours) {
     <Prompt title={verdict(yours)} detail="Argyle will remember that.">
-      if session.is_playing_out {
-        <button autofocus on.click={session.skip_ahead()}>"Skip"</button>
-      } else {
-        <GoOn label="Next"/>
-      }
+      <GoOn label="Next"/>
     </Prompt>
   } else {
     situation = session.current.situations()[0]
@@ -57,9 +53,15 @@ pub view Prompt(title: Str, detail: Str, children: view()) {
   </div>
 }
 
+// Skip and Next are one button, so that the end of a round doesn't snatch the focus back.
 pub view GoOn(label: Str) {
-  <button class="primary" autofocus on.click={session.play(:go_on)}>
-    {label}<Icon name={icons.arrow_right}/>
+  <button
+    class="primary"
+    autofocus
+    on.click={if session.is_playing_out { session.skip_ahead() } else { session.play(:go_on) }}
+  >
+    if session.is_playing_out { "Skip" } else { "{label}" }
+    <Icon name={icons.arrow_right}/>
   </button>
 }
 
