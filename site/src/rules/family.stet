@@ -63,6 +63,11 @@ pub fn Family.tend(edit self, occasion: Occasion, situations: [Situation], care:
 
   claim @memories[0].last()?.example.care == care
 
+  // Each caregiver goes by all that it has received, including what it was given just now.
+  claim every generation in 1..@memories.size {
+    @memories[generation].last()?.choice?.examples_seen == @memories[generation - 1].size
+  }
+
   example = Example { situation: situations[0], care }
   @memories[0].push(Memory { example, occasion, choice: none })
   for generation in 1..situations.size {

@@ -66,6 +66,12 @@ fn grow(history: [Example], group: [Int]) -> Habits {
   best = best_split(history, group)
   prove best is not none
   split = best else panic("some question tells any two situations apart")
+
+  // Each example goes to the side that its own situation leads to.
+  prove every at in group {
+    if history[at].situation.answers(split.question) { split.yes.has(at) } else { split.no.has(at) }
+  }
+
   :fork(split.question, grow(history, split.yes), grow(history, split.no))
 }
 
@@ -90,12 +96,12 @@ fn best_split(history: [Example], group: [Int]) -> Split? {
   Question.all
     .map(question => split_by(question, history, group))
     .filter(split => split.yes.size > 0 and split.no.size > 0)
-    .min_by(split => muddle(history, split))
+    .min_by(split => impurity(history, split))
 }
 
 // Gini impurity, weighted by size. It's worked out in whole numbers and divided just once, so that
 // equally good questions tie exactly, on any machine.
-fn muddle(history: [Example], split: Split) -> Int {
+fn impurity(history: [Example], split: Split) -> Int {
   (yes, no) = (split.yes, split.no)
   weighted = disagreements(history, yes) * no.size + disagreements(history, no) * yes.size
   weighted * 1_000_000_000 / (yes.size * no.size)
