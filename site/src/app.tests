@@ -130,3 +130,14 @@ test "no clicking about breaks the page" {
   tab = open_after(moves_until(4, each(Phase.asking, Phase.bedtime), kind_move))
   tab.run_random_steps(60)
 }
+
+test "the window shows the cat, the storm and the dark at the hours that have them" {
+  tab = open_tab("/")
+  var seen = List<List<Int>>()
+  for care in kind_first_day {
+    seen.push([tab.count(css(".cat")), tab.count(css(".storm")), tab.count(css(".moon"))])
+    give(tab, [care])
+  }
+
+  expect seen == [[1, 0, 0], [0, 0, 0], [0, 1, 0], [0, 0, 0], [1, 0, 1], [0, 0, 1]]
+}

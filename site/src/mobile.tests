@@ -26,3 +26,16 @@ test "no two ornaments overlap" (history: List<Example>) {
     }
   }
 }
+
+test "each ornament hangs from the question that leads to it, with yes on the left" (
+  history: List<Example>,
+) {
+  if history.is_empty() { return }
+  ornaments = lay_out(learn(history)).ornaments
+  for ornament in ornaments {
+    answer = ornament.path.last() else continue
+    above = ornaments.first_where(it => it.path == ornament.path[..ornament.path.size - 1])
+    expect above?.shape == Shape.question(answer.question) and above?.x == ornament.hook_x
+    expect (ornament.x < ornament.hook_x) == answer.is_yes
+  }
+}

@@ -1,5 +1,6 @@
-import test_tabs { css, open_tab, role }
-import ../visitor { give, kind_first_day }
+import test_tabs { css, open_tab, role, wait }
+import ../rules/players { kind_move, moves_until }
+import ../visitor { give, kind_first_day, open_after }
 
 with test_tabs
 
@@ -35,4 +36,20 @@ test "each sock has a tree of its own" {
   tab.click("Start over")
   tab.click("Wash them")
   expect tab.has_text(css(".mind"), "Argyle's head is all fluff")
+}
+
+test "only the habits that can go wrong are marked" {
+  // Bobbin's arrival has parted the cat from the meals, but Argyle is still unsure of other things.
+  tab = open_after(moves_until(2, :bedtime, kind_move))
+  expect tab.attribute("Rumbling: feed", "class")?.contains("is-shaky") == false
+  expect tab.count(css(".is-shaky")) > 0
+}
+
+test "the lit habit is first the care that a sock got, and then the care that it gave" {
+  tab = open_after(moves_until(4, :asking, kind_move))
+  tab.click("Do nothing")
+  expect tab.attribute(css(".is-lit .prop"), "data-care") == "nothing"
+  wait(5s)
+  expect tab.has_text(css(".outcomes"), "Argyle played with Bobbin")
+  expect tab.attribute(css(".is-lit .prop"), "data-care") == "play"
 }
