@@ -66,19 +66,21 @@ fn grow(history: [Example], group: [Int]) -> Habits {
   best = best_split(history, group)
   prove best is not none
   split = best else panic("some question tells any two situations apart")
-
-  // Each example goes to the side that its own situation leads to.
-  prove every at in group {
-    if history[at].situation.answers(split.question) { split.yes.has(at) } else { split.no.has(at) }
-  }
-
   :fork(split.question, grow(history, split.yes), grow(history, split.no))
 }
 
 data Split { question: Question, yes: List<Int>, no: List<Int> }
 
+// Each example is on the side that its own situation leads to.
+spec fn divides(split: Split, history: [Example], group: [Int]) -> Bool {
+  every at in group {
+    if history[at].situation.answers(split.question) { split.yes.has(at) } else { split.no.has(at) }
+  }
+}
+
 fn split_by(question: Question, history: [Example], group: [Int]) -> Split {
   claim result.yes.size + result.no.size == group.size
+  claim divides(result, history, group)
 
   Split {
     question,
@@ -89,6 +91,7 @@ fn split_by(question: Question, history: [Example], group: [Int]) -> Split {
 
 fn best_split(history: [Example], group: [Int]) -> Split? {
   claim if result is some(split) { split.yes.size < group.size and split.no.size < group.size }
+  claim if result is some(split) { divides(split, history, group) }
   claim if result is none {
     every at in group { history[at].situation == history[group[0]].situation }
   }
