@@ -1,6 +1,6 @@
 small { margin-left: .4rem; color: var(--muted-foreground); font: .87rem var(--font-sans); letter-spacing: 0 }
 dl {
-  display: grid; grid-template-columns: repeat(auto-fit, minmax(4.8rem, 1fr)); gap: .8rem .3rem;
+  display: grid; grid-template-columns: repeat(auto-fit, minmax(4.3rem, 1fr)); gap: .8rem .3rem;
   margin: 0; font-size: .85rem; text-align: center;
 }
 dl > div { display: grid; grid-template: 1fr 3.1rem / 1fr; justify-items: center; gap: .2rem }

@@ -1,4 +1,4 @@
-.controls { display: grid; gap: .8rem; padding: 1rem 1.25rem 1.1rem; outline: none }
+.controls { container-type: inline-size; display: grid; gap: .8rem; padding: 1rem 1.25rem 1.1rem; outline: none }
 
 .prompt { display: flex; align-items: center; justify-content: space-between; gap: 1rem }
 .prompt h2 { margin: 0; font: 700 1.35rem/1.25 var(--font-heading) }
@@ -30,11 +30,15 @@
 .outcomes li.is-missed { background: var(--missed-tint); color: var(--missed) }
 .outcomes span { flex: 1; color: var(--ink) }
 
+@container (width < 40rem) {
+  .cares button { flex-direction: column; gap: .1rem }
+}
+
 @media (width < 40rem) {
   .controls { padding: .8rem }
   .prompt { min-height: 5.2rem }
   .prompt h2 { font-size: 1.1rem }
   .cares { gap: .3rem }
   .cares button::before { content: none }
-  .cares button { flex-direction: column; gap: .1rem; font-size: .72rem }
+  .cares button { font-size: .72rem }
 }
