@@ -5,7 +5,7 @@ import ../session
 import ../words { care_title }
 
 table signs(need: Need) -> Str {
-  :hungry   => "Rumbling, in any mood"
+  :hungry   => "Rumbling, any mood"
   :lonely   => "Crying"
   :sleepy   => "Yawning in the dark"
   :bored    => "Yawning in daylight"
