@@ -141,3 +141,13 @@ test "the window shows the cat, the storm and the dark at the hours that have th
 
   expect seen == [[1, 0, 0], [0, 0, 0], [0, 1, 0], [0, 0, 0], [1, 0, 1], [0, 0, 1]]
 }
+
+test "a double click on Start the day doesn't press the care button that takes its place" {
+  tab = open_after(moves_until(2, :adopting, kind_move))
+  tab.resize(1024, 768)
+  start = tab.bounding_box("Start the day")
+  tab.double_click("Start the day")
+  feed = tab.bounding_box(css(".cares button:first-child"))
+  expect feed.y < start.y + start.height / 2.0 < feed.y + feed.height
+  expect tab.is_visible("6 memories")
+}
