@@ -1,6 +1,6 @@
 // A line of socks, in which each one cares for the next. Generation 0 is the player's own pet.
-import ./habits { Answer, Habit, Habits }
-import ./learning { is_taught_by, learn }
+import ./habits { Answer, Habit, Habits, are_true_of }
+import ./learning { cites_what_fits, is_taught_by, learn }
 import ./situation { Care, Example, Situation }
 
 // An occasion that has no hour is a game of make-believe, at bedtime.
@@ -19,15 +19,25 @@ pub type Family { pub readonly memories: List<List<Memory>> }
     every memory in @memories[generation] { comes_from(memory, @memories[generation - 1]) }
   }
 
-// The care is what the caregiver's tree gave, when grown from nothing but its own memories up to
-// then, and it cites some of those memories in which the caregiver got that same care.
+// The care is what the caregiver chose, going by nothing but its own memories up to then.
 spec fn comes_from(memory: Memory, caregiver: [Memory]) -> Bool {
   choice = memory.choice else return false
   if not 0 < choice.examples_seen <= caregiver.size { return false }
   history = examples_in(caregiver[..choice.examples_seen])
-  choice.habit == learn(history).habit_for(memory.example.situation)
-    and choice.habit.care == memory.example.care
+  choice.habit.care == memory.example.care
+    and follows_from(choice, history, memory.example.situation)
+}
+
+// The habit and its reasons are those of the tree that this history grows. The reasons are true,
+// and the habit cites the examples that fit them, all of which show the same care.
+spec fn follows_from(choice: Choice, history: [Example], situation: Situation) -> Bool {
+  history.size > 0
+    and choice.examples_seen == history.size
+    and choice.habit == learn(history).habit_for(situation)
+    and choice.reasons == learn(history).reasons_for(situation)
+    and are_true_of(choice.reasons, situation)
     and is_taught_by(choice.habit, history)
+    and cites_what_fits(choice.habit, choice.reasons, history)
 }
 
 pub fn examples_in(memories: [Memory]) -> List<Example> { memories.map(memory => memory.example) }
@@ -92,6 +102,8 @@ fn care_from(caregiver: [Memory], situation: Situation, occasion: Occasion) -> M
 
 // What a sock with these memories would do.
 pub fn choose(memories: [Memory], situation: Situation) -> Choice {
+  claim follows_from(result, examples_in(memories), situation)
+
   habits = learn(examples_in(memories))
   Choice {
     habit: habits.habit_for(situation),

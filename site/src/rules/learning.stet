@@ -1,12 +1,26 @@
 // Grows a decision tree from a history of examples. The history is the only input, so identical
 // histories give identical habits.
-import ./habits { Habit, Habits }
+import ./habits { Answer, Habit, Habits, are_true_of }
 import ./situation { Care, Example, Question, Situation }
 
 // A habit is taught if it cites at least one example, and every one that it cites shows its care.
 pub spec fn is_taught_by(habit: Habit, history: [Example]) -> Bool {
   habit.sources.size > 0 and every source in habit.sources {
     0 <= source < history.size and history[source].care == habit.care
+  }
+}
+
+// A habit cites just the examples that fit its reasons and haven't been replaced, once each.
+pub spec fn cites_what_fits(habit: Habit, reasons: [Answer], history: [Example]) -> Bool {
+  is_rising(habit.sources) and every at: Int {
+    habit.sources.has(at)
+      == (is_last_word(history, at) and are_true_of(reasons, history[at].situation))
+  }
+}
+
+spec fn is_rising(positions: [Int]) -> Bool {
+  every later in 0..positions.size {
+    every earlier in 0..later { positions[earlier] < positions[later] }
   }
 }
 
@@ -20,6 +34,10 @@ pub fn learn(history: [Example]) -> Habits {
 
   // A sock never makes a habit up, even for a situation that it has never been in.
   claim every situation: Situation { is_taught_by(result.habit_for(situation), history) }
+
+  claim every situation: Situation {
+    cites_what_fits(result.habit_for(situation), result.reasons_for(situation), history)
+  }
 
   // In a situation that it has been in, it does what was last done for it there.
   claim every at in 0..history.size {
@@ -35,9 +53,11 @@ pub fn learn(history: [Example]) -> Habits {
 // taught out of a mistake. These are the positions of the examples that still count.
 pub fn last_words(history: [Example]) -> List<Int> {
   claim every at: Int { result.has(at) == is_last_word(history, at) }
+  claim is_rising(result)
 
   var kept = List<Int>()
   for at, example in history {
+    invariant is_rising(kept)
     invariant every earlier: Int {
       kept.has(earlier) == (earlier < at and is_last_word(history, earlier))
     }
@@ -50,11 +70,19 @@ pub fn last_words(history: [Example]) -> List<Int> {
 
 // Splits a group of examples by one question after another, until those in each part agree.
 fn grow(history: [Example], group: [Int]) -> Habits {
-  proved require group.size > 0
+  proved require group.size > 0 and is_rising(group)
   proved require every at in group { is_last_word(history, at) }
   claim every situation: Situation { is_taught_by(result.habit_for(situation), history) }
   claim every at in group {
     result.habit_for(history[at].situation).care == history[at].care
+  }
+
+  claim every situation: Situation { is_rising(result.habit_for(situation).sources) }
+  claim every situation: Situation {
+    every at: Int {
+      result.habit_for(situation).sources.has(at)
+        == (group.has(at) and result.go_together(situation, history[at].situation))
+    }
   }
 
   claim terminates
@@ -71,16 +99,18 @@ fn grow(history: [Example], group: [Int]) -> Habits {
 
 data Split { question: Question, yes: List<Int>, no: List<Int> }
 
-// Each example is on the side that its own situation leads to.
+// Each side has just those of the group whose own situations lead to it.
 spec fn divides(split: Split, history: [Example], group: [Int]) -> Bool {
-  every at in group {
-    if history[at].situation.answers(split.question) { split.yes.has(at) } else { split.no.has(at) }
+  every at: Int {
+    split.yes.has(at) == (group.has(at) and history[at].situation.answers(split.question))
+      and split.no.has(at) == (group.has(at) and not history[at].situation.answers(split.question))
   }
 }
 
 fn split_by(question: Question, history: [Example], group: [Int]) -> Split {
   claim result.yes.size + result.no.size == group.size
   claim divides(result, history, group)
+  claim if is_rising(group) { is_rising(result.yes) and is_rising(result.no) }
 
   Split {
     question,
@@ -92,6 +122,10 @@ fn split_by(question: Question, history: [Example], group: [Int]) -> Split {
 fn best_split(history: [Example], group: [Int]) -> Split? {
   claim if result is some(split) { split.yes.size < group.size and split.no.size < group.size }
   claim if result is some(split) { divides(split, history, group) }
+  claim if is_rising(group) and result is some(split) {
+    is_rising(split.yes) and is_rising(split.no)
+  }
+
   claim if result is none {
     every at in group { history[at].situation == history[group[0]].situation }
   }
