@@ -40,10 +40,18 @@ spec fn follows_from(choice: Choice, history: [Example], situation: Situation) -
     and cites_what_fits(choice.habit, choice.reasons, history)
 }
 
-pub fn examples_in(memories: [Memory]) -> List<Example> { memories.map(memory => memory.example) }
+pub fn examples_in(memories: [Memory]) -> List<Example> {
+  // Every memory is learned from, even one of make-believe or of nothing being done.
+  claim result.size == memories.size
+    and every at, memory in memories { result[at] == memory.example }
+
+  memories.map(memory => memory.example)
+}
 
 // A sock that has never been cared for has no habits.
 pub fn habits_from(memories: [Memory]) -> Habits? {
+  claim if memories.is_empty() { result is none } else { result == learn(examples_in(memories)) }
+
   if memories.is_empty() { return none }
   learn(examples_in(memories))
 }
@@ -51,8 +59,6 @@ pub fn habits_from(memories: [Memory]) -> Habits? {
 pub fn Family.new() -> Family { Family { memories: [[]] } }
 
 pub fn Family.size(self) -> Int { @memories.size }
-
-pub fn Family.habits_of(self, generation: Int) -> Habits? { habits_from(@memories[generation]) }
 
 // The youngest sock takes in a smaller one, who inherits nothing.
 pub fn Family.adopt(edit self) {
@@ -124,10 +130,11 @@ pub proof fn it_all_goes_back_to_the_player(family: Family, generation: Int, at:
   }
 }
 
-// It doesn't matter which family two socks are in, which generation they are or when things
-// happened.
-pub proof fn same_history_same_habits(one: Family, a: Int, other: Family, b: Int) {
-  require 0 <= a < one.memories.size and 0 <= b < other.memories.size
-  require examples_in(one.memories[a]) == examples_in(other.memories[b])
-  claim one.habits_of(a) == other.habits_of(b)
+// It doesn't matter who gave two socks their examples, or why, or when. The page draws the same
+// tree for both, and they make the same choices for the same reasons.
+pub proof fn same_history_same_habits(one: [Memory], other: [Memory], situation: Situation) {
+  require one.size == other.size
+  require every at, memory in one { memory.example == other[at].example }
+  claim habits_from(one) == habits_from(other)
+  claim if choose(one, situation) returns choice { choose(other, situation) == choice }
 }

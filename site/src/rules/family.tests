@@ -18,7 +18,7 @@ test "a newly adopted sock inherits nothing" {
   var family = Family()
   family.tend(noon, [crying], :cuddle)
   family.adopt()
-  expect family.habits_of(1) is none
+  expect habits_from(family.memories[1]) is none
 }
 
 test "a lesson can't skip a generation" {
@@ -52,5 +52,5 @@ test "socks that are always in the same situation grow the same habits" (history
     family.tend(noon, [example.situation, example.situation], example.care)
   }
 
-  expect family.habits_of(0) == family.habits_of(1)
+  expect habits_from(family.memories[0]) == habits_from(family.memories[1])
 }
