@@ -18,6 +18,15 @@ pub type Family { pub readonly memories: List<List<Memory>> }
   claim every generation in 1..@memories.size {
     every memory in @memories[generation] { comes_from(memory, @memories[generation - 1]) }
   }
+  claim every memory in @memories[0] { memory.choice is none }
+  claim every method { forgets_nothing(old @memories, @memories) }
+
+// Every sock is still there, and still has each of its memories, unchanged and in the same place.
+pub spec fn forgets_nothing(before: [List<Memory>], after: [List<Memory>]) -> Bool {
+  before.size <= after.size and every generation, own in before {
+    own.size <= after[generation].size and after[generation][..own.size] == own
+  }
+}
 
 // The care is what the caregiver chose, going by nothing but its own memories up to then.
 spec fn comes_from(memory: Memory, caregiver: [Memory]) -> Bool {
@@ -70,19 +79,7 @@ pub fn Family.adopt(edit self) {
 // The player cares for the eldest sock, and then each sock in turn cares for the one below it.
 pub fn Family.tend(edit self, occasion: Occasion, situations: [Situation], care: Care) {
   require situations.size == @memories.size
-  claim @memories.size == old @memories.size
-
-  // Every sock keeps what it remembered and gains one memory, even when nothing is done for it.
-  claim every generation in 0..@memories.size {
-    gained(old @memories[generation], @memories[generation], situations[generation])
-  }
-
-  claim @memories[0].last()?.example.care == care
-
-  // Each caregiver goes by all that it has received, including what it was given just now.
-  claim every generation in 1..@memories.size {
-    @memories[generation].last()?.choice?.examples_seen == @memories[generation - 1].size
-  }
+  claim is_round(old @memories, @memories, occasion, situations, care)
 
   example = Example { situation: situations[0], care }
   @memories[0].push(Memory { example, occasion, choice: none })
@@ -92,9 +89,37 @@ pub fn Family.tend(edit self, occasion: Occasion, situations: [Situation], care:
   }
 }
 
-spec fn gained(before: [Memory], after: [Memory], situation: Situation) -> Bool {
+// Every sock keeps what it remembered and gains one memory, even when nothing is done for it. Each
+// caregiver goes by all that it has received, including what it was given just now.
+pub spec fn is_round(
+  before: [List<Memory>],
+  after: [List<Memory>],
+  occasion: Occasion,
+  situations: [Situation],
+  care: Care,
+) -> Bool {
+  if before.is_empty() or after.size != before.size or situations.size != before.size {
+    return false
+  }
+
+  after[0].last()?.example.care == care
+    and every generation in 0..after.size {
+      gained(before[generation], after[generation], occasion, situations[generation])
+    }
+    and every generation in 1..after.size {
+      after[generation].last()?.choice?.examples_seen == after[generation - 1].size
+    }
+}
+
+spec fn gained(
+  before: [Memory],
+  after: [Memory],
+  occasion: Occasion,
+  situation: Situation,
+) -> Bool {
   after.size == before.size + 1
     and after[..before.size] == before
+    and after[before.size].occasion == occasion
     and after[before.size].example.situation == situation
 }
 
@@ -115,6 +140,22 @@ pub fn choose(memories: [Memory], situation: Situation) -> Choice {
     habit: habits.habit_for(situation),
     reasons: habits.reasons_for(situation),
     examples_seen: memories.size,
+  }
+}
+
+// If all the socks were in one situation in the latest round, each got just what the eldest did.
+pub proof fn a_shared_scene_is_handed_down(family: Family, example: Example, generation: Int) {
+  require 0 <= generation < family.memories.size
+  require family.memories[0].last()?.example == example
+  require every own in family.memories { own.last()?.example.situation == example.situation }
+  require every below in 1..family.memories.size {
+    family.memories[below].last()?.choice?.examples_seen == family.memories[below - 1].size
+  }
+
+  claim family.memories[generation].last()?.example == example
+
+  if generation > 0 {
+    a_shared_scene_is_handed_down(family, example, generation - 1)
   }
 }
 

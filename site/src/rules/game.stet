@@ -1,7 +1,9 @@
 // The course of a game. A game is nothing more than the moves that the player has made.
 import json { Json }
 import ./days { day_of, hours_in_day }
-import ./family { Family, Memory, Occasion }
+import ./family {
+  Family, Memory, Occasion, a_shared_scene_is_handed_down, forgets_nothing, is_round,
+}
 import ./needs { is_met }
 import ./situation { Care, Example, Situation }
 
@@ -23,7 +25,10 @@ pub type Game {
   pub readonly won_on: Int? = none,
 }
   claim 0 <= @hour < hours_in_day and 0 <= @pretends_left <= pretends_a_night
-  claim @family.size() <= full_family
+  // The youngest sock adopts each morning, until there are four.
+  claim @day >= 1 and @family.memories.size == min(@day, 4)
+  claim if @day == 1 { @phase is :asking | :watching }
+  claim every method { forgets_nothing(old @family.memories, @family.memories) }
 
 pub fn replay(moves: [Move]) -> Game {
   var game = Game {}
@@ -32,6 +37,8 @@ pub fn replay(moves: [Move]) -> Game {
 }
 
 pub fn Game.allows(self, move: Move) -> Bool {
+  claim result == is_timely(move, @phase, @pretends_left)
+
   match move {
     :care(_) => @phase == :asking
     :pretend(_) => @phase == :bedtime and @pretends_left > 0
@@ -40,15 +47,55 @@ pub fn Game.allows(self, move: Move) -> Bool {
   }
 }
 
+spec fn is_timely(move: Move, phase: Phase, pretends_left: Int) -> Bool {
+  match phase {
+    :asking => move is :care(_)
+    :bedtime => move == :sleep or (move is :pretend(_) and pretends_left > 0)
+    :watching | :celebrating | :pretending | :adopting => move == :go_on
+  }
+}
+
 pub fn Game.play(edit self, move: Move) {
+  spec counts = is_timely(move, old @phase, old @pretends_left)
+
   // A move that comes twice, or at the wrong time, changes nothing.
-  claim if not old @allows(move) { identical(self, old self) }
+  claim if not counts { identical(self, old self) } else { @phase != old @phase }
 
   // Whatever the player does for the pet becomes its newest example, and that includes nothing.
-  claim if old @phase == :asking and move is :care(care) {
-    @family.memories[0].size == old @family.memories[0].size + 1
-      and @family.memories[0].last()?.example.care == care
+  // Each sock remembers it with the situation that it was shown in, which stays on show.
+  claim if counts and move is :care(care) {
+    is_round(
+      old @family.memories,
+      @family.memories,
+      Occasion { day: @day, hour: @hour },
+      old @situations(),
+      care,
+    )
+      and @hour == old @hour
+      and @phase == :watching
   }
+
+  // A scene is remembered by every sock just as it was staged, and as make-believe.
+  claim if counts and move is :pretend(scene) {
+    is_round(
+      old @family.memories,
+      @family.memories,
+      Occasion { day: @day, hour: none },
+      List.filled(@family.size(), scene.situation),
+      scene.care,
+    )
+      and every own in @family.memories { own.last()?.example == scene }
+      and @phase == :pretending
+  }
+
+  // Going on and sleeping add no memories, and a sock that's adopted has none.
+  claim if move is :go_on | :sleep {
+    @family.memories == old @family.memories or @family.memories == old @family.memories + [[]]
+  }
+
+  // The first day ends with its last hour, and the others with sleep.
+  spec ends_day = move == :sleep or (move == :go_on and old @day == 1 and old @hour == 5)
+  claim @day == old @day + Int(counts and ends_day)
 
   // The game is won just when a day ends on which three tiny caregivers met six needs each.
   claim if old @won_on is none {
@@ -71,6 +118,9 @@ pub fn Game.play(edit self, move: Move) {
 
 // What each sock is up to at this hour, eldest first.
 pub fn Game.situations(self) -> List<Situation> {
+  claim result.size == @family.memories.size
+  claim every generation, situation in result { situation == day_of(@day, generation)[@hour] }
+
   List.filled_by(@family.size(), generation => day_of(@day, generation)[@hour])
 }
 
@@ -94,15 +144,24 @@ fn Game.give(edit self, care: Care) {
 
 // The player acts out a scene with the eldest, and then each sock acts it out with the next.
 fn Game.pretend(edit self, example: Example) {
-  proved require @pretends_left > 0
+  proved require @phase == :bedtime and @pretends_left > 0
+  claim every own in @family.memories { own.last()?.example == example }
 
   situations = List.filled(@family.size(), example.situation)
   @family.tend(Occasion { day: @day, hour: none }, situations, example.care)
+  prove every generation in 0..@family.memories.size {
+    @family.memories[generation].last()?.example == example
+  } by {
+    a_shared_scene_is_handed_down(@family, example, generation)
+  }
+
   @pretends_left -= 1
   @phase = :pretending
 }
 
 fn Game.go_on(edit self) {
+  proved require @phase != :asking
+
   match @phase {
     :watching if @hour + 1 < hours_in_day => {
       @hour += 1
