@@ -4,7 +4,7 @@ import ./days { day_of, hours_in_day }
 import ./family {
   Family, Memory, Occasion, a_shared_scene_is_handed_down, forgets_nothing, is_round,
 }
-import ./needs { is_met }
+import ./scores { is_up_to, needs_met, was_let_down }
 import ./situation { Care, Example, Situation }
 
 // That's three tiny caregivers, and one more for the tiniest of them to care for.
@@ -28,7 +28,14 @@ pub type Game {
   // The youngest sock adopts each morning, until there are four.
   claim @day >= 1 and @family.memories.size == min(@day, 4)
   claim if @day == 1 { @phase is :asking | :watching }
+  claim if @phase is :celebrating | :bedtime | :pretending { @hour == 5 }
+  // No hour of the day is skipped or played twice.
+  claim every own in @family.memories { is_up_to(own, @day, hours_played(@phase, @hour)) }
   claim every method { forgets_nothing(old @family.memories, @family.memories) }
+
+spec fn hours_played(phase: Phase, hour: Int) -> Int {
+  if phase is :adopting | :asking { hour } else { hour + 1 }
+}
 
 pub fn replay(moves: [Move]) -> Game {
   var game = Game {}
@@ -98,13 +105,19 @@ pub fn Game.play(edit self, move: Move) {
   claim @day == old @day + Int(counts and ends_day)
 
   // The game is won just when a day ends on which three tiny caregivers met six needs each.
-  claim if old @won_on is none {
-    (@won_on is not none)
-      == (move == :go_on
-        and old @phase == :watching
-        and old @hour == 5
-        and @family.size() == 4
-        and every generation in 1..4 { @needs_met(generation, old @day) == 6 })
+  spec is_judged = move == :go_on
+    and old @phase == :watching
+    and old @hour == 5
+    and old @day >= 4
+    and old @won_on is none
+  spec wins = is_judged
+    and every generation in 1..4 { needs_met(old @family.memories[generation], old @day) == 6 }
+  claim if wins { @won_on == @day } else { @won_on == old @won_on }
+  claim if counts { (@phase == :celebrating) == wins }
+
+  // Nobody wins on a day when a tiny caregiver got something wrong, or is denied a faultless one.
+  claim if is_judged {
+    (@won_on is none) == any generation in 1..4 { was_let_down(@family.memories[generation], @day) }
   }
 
   if not @allows(move) { return }
@@ -129,14 +142,9 @@ pub fn Game.caregivers(self) -> [List<Memory>] {
   @family.memories[..min(@family.size(), full_family - 1)]
 }
 
-// How many of a sock's needs were met on a day. Make-believe doesn't count.
-pub fn Game.needs_met(self, generation: Int, day: Int) -> Int {
-  @family.memories[generation].count(memory => {
-    memory.occasion.day == day and memory.occasion.hour is not none and is_met(memory.example)
-  })
-}
-
 fn Game.give(edit self, care: Care) {
+  proved require @phase == :asking
+
   situations = @situations()
   @family.tend(Occasion { day: @day, hour: @hour }, situations, care)
   @phase = :watching
@@ -174,6 +182,8 @@ fn Game.go_on(edit self) {
 }
 
 fn Game.end_day(edit self) {
+  proved require @phase == :watching and @hour == 5
+
   if @family.size() == 1 {
     // Until it adopts, the pet is a simple one and has no make-believe.
     @start_next_day()
@@ -186,9 +196,13 @@ fn Game.end_day(edit self) {
 }
 
 fn Game.is_perfect_day(self) -> Bool {
+  claim result
+    == (@day >= 4
+      and every generation in 1..4 { needs_met(@family.memories[generation], @day) == 6 })
+
   if @family.size() < full_family { return false }
   for generation in 1..full_family {
-    if @needs_met(generation, @day) != hours_in_day { return false }
+    if needs_met(@family.memories[generation], @day) != hours_in_day { return false }
   }
 
   true

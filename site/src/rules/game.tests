@@ -1,4 +1,5 @@
 import ./habits { Answer }
+import ./needs { is_met }
 import ./players { kind_move, moves_until, teaching_move }
 
 fn kind_game(day: Int, phase: Phase) -> Game { replay(moves_until(day, phase, kind_move)) }
@@ -36,7 +37,7 @@ test "a night has three games of make-believe, which don't count toward the day"
   }
 
   expect game.family.memories[1].size == 6 + 3
-  expect game.needs_met(1, 2) == 3
+  expect needs_met(game.family.memories[1], 2) == 3
   game.play(:sleep)
   expect game.pretends_left == 3
 }

@@ -21,7 +21,24 @@ pub fn need_in(situation: Situation) -> Need {
   }
 }
 
-pub fn is_met(example: Example) -> Bool { example.care == need_in(example.situation).care }
+pub fn is_met(example: Example) -> Bool {
+  claim result == is_right(example)
+
+  example.care == need_in(example.situation).care
+}
+
+// When each kind of care is right, according to the care label that the player sees.
+pub spec fn is_right(example: Example) -> Bool {
+  Situation { signal, is_rumbling, is_dark, is_stormy, .. } = example.situation
+  if is_rumbling { return example.care == :feed }
+  match example.care {
+    :feed => false
+    :cuddle => signal == :crying or (signal == :fidgeting and is_stormy)
+    :play => (signal == :yawning and not is_dark) or (signal == :fidgeting and not is_stormy)
+    :tuck_in => signal == :yawning and is_dark
+    :nothing => signal == :humming
+  }
+}
 
 // So any habit that depends on the cat is an accident.
 pub proof fn the_cat_never_matters(situation: Situation) {

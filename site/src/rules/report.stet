@@ -1,5 +1,5 @@
 // How well the socks are doing. This is for the player's eyes, and the socks never learn from it.
-import ./family { Memory, habits_from }
+import ./family { habits_from }
 import ./game { Game }
 import ./habits { Habits }
 import ./needs { is_met, need_in }
@@ -24,11 +24,6 @@ pub fn muddles(game: Game) -> List<Situation> {
   }
 
   found
-}
-
-// A sock's memories of one day, hour by hour, without the make-believe.
-pub fn daytime(memories: [Memory], day: Int) -> List<Memory> {
-  memories.filter(memory => memory.occasion.day == day and memory.occasion.hour is not none)
 }
 
 pub data Quirk { generation: Int, situation: Situation }

@@ -7,7 +7,7 @@ import ../rules/days { hours_in_day }
 import ../rules/family { Memory }
 import ../rules/game { full_family }
 import ../rules/needs { is_met }
-import ../rules/report { daytime }
+import ../rules/scores { daytime, needs_met }
 import ../session
 import ../words { hour_names, outcome_text }
 
@@ -17,7 +17,7 @@ pub view Quilt() {
     <p class="goal">{goal()}</p>
     <ul>
       for generation, memories in session.memories key generation {
-        <QuiltRow generation={generation} today={daytime(memories, session.current.day)}/>
+        <QuiltRow generation={generation} memories={memories}/>
       }
     </ul>
   </section>
@@ -37,7 +37,9 @@ fn goal() -> Text {
   "To win, Argyle, Bobbin and Tuft must each meet all six needs."
 }
 
-view QuiltRow(generation: Int, today: [Memory]) {
+view QuiltRow(generation: Int, memories: [Memory]) {
+  today = daytime(memories, session.current.day)
+
   <li>
     <span class="pair"><strong>{caregiver_of(generation)}</strong>" → {name_of(generation)}"</span>
     for hour in 0..hours_in_day {
@@ -47,7 +49,7 @@ view QuiltRow(generation: Int, today: [Memory]) {
         <span class="square is-blank" class.is-now={hour == session.current.hour}></span>
       }
     }
-    <span class="score">"{today.count(memory => is_met(memory.example))}/{hours_in_day}"</span>
+    <span class="score">"{needs_met(memories, session.current.day)}/{hours_in_day}"</span>
   </li>
 }
 
