@@ -1,6 +1,6 @@
 // Lays a decision tree out as a mobile, like one that hangs over a cot.
-import ./rules/habits { Answer, Habit, Habits }
-import ./rules/situation { Question }
+import ./rules/habits { Answer, Habit, Habits, are_true_of }
+import ./rules/situation { Question, Situation }
 
 // Each habit has a column to itself. A question hangs over at least two, so it can be twice as
 // wide.
@@ -16,13 +16,39 @@ pub data Ornament { shape: Shape, path: List<Answer>, x: Int, y: Int, hook_x: In
 pub data Mobile { ornaments: List<Ornament> = [], width: Int = 0, height: Int = 0 }
 
 pub fn lay_out(habits: Habits) -> Mobile {
+  claim every ornament in result.ornaments {
+    is_faithful(ornament.shape, ornament.path, habits, [])
+  }
+
   var mobile = Mobile {}
   _ = mobile.hang(habits, [])
   mobile
 }
 
+// Wherever the answers on the way to a habit are true, it's the one that the sock uses, and they
+// are its reasons. `above` is the way to this subtree.
+spec fn is_faithful(shape: Shape, path: [Answer], habits: Habits, above: [Answer]) -> Bool {
+  :habit(habit) = shape else return true
+  every situation: Situation {
+    if are_true_of(path, situation) {
+      are_true_of(above, situation)
+        and habit == habits.habit_for(situation)
+        and path == above + habits.way_down(situation)
+    }
+  }
+}
+
 // Adds a subtree to the right of what's already there, and returns the position of its top.
 fn Mobile.hang(edit self, habits: Habits, path: [Answer]) -> Int {
+  claim @ornaments.size > old @ornaments.size
+  claim every at, before in old @ornaments {
+    @ornaments[at].shape == before.shape and @ornaments[at].path == before.path
+  }
+
+  claim every at in old @ornaments.size..@ornaments.size {
+    is_faithful(@ornaments[at].shape, @ornaments[at].path, habits, path)
+  }
+
   match habits {
     :leaf(habit) => {
       @width += column_width

@@ -34,9 +34,18 @@ pub spec fn Habits.go_together(self, one: Situation, other: Situation) -> Bool {
     and if one.answers(question) { yes.go_together(one, other) } else { no.go_together(one, other) }
 }
 
+pub spec fn Habits.way_down(self, situation: Situation) -> [Answer] {
+  :fork(question, yes, no) = self else return []
+  if situation.answers(question) {
+    [Answer { question, is_yes: true }] + yes.way_down(situation)
+  } else {
+    [Answer { question, is_yes: false }] + no.way_down(situation)
+  }
+}
+
 // The questions that a sock asks itself on the way to its habit, from the top of the tree down.
 pub fn Habits.reasons_for(self, situation: Situation) -> List<Answer> {
-  claim are_true_of(result, situation)
+  claim result == @way_down(situation) and are_true_of(result, situation)
   claim every other: Situation { are_true_of(result, other) == @go_together(situation, other) }
 
   // No reason is left out, so the sock does the same wherever these are all true.
