@@ -133,6 +133,7 @@ fn care_from(caregiver: [Memory], situation: Situation, occasion: Occasion) -> M
 
 // What a sock with these memories would do.
 pub fn choose(memories: [Memory], situation: Situation) -> Choice {
+  require memories.size > 0
   claim follows_from(result, examples_in(memories), situation)
 
   habits = learn(examples_in(memories))
@@ -177,5 +178,5 @@ pub proof fn same_history_same_habits(one: [Memory], other: [Memory], situation:
   require one.size == other.size
   require every at, memory in one { memory.example == other[at].example }
   claim habits_from(one) == habits_from(other)
-  claim if choose(one, situation) returns choice { choose(other, situation) == choice }
+  claim if one.size > 0 { choose(one, situation) == choose(other, situation) }
 }

@@ -120,6 +120,9 @@ pub fn Game.play(edit self, move: Move) {
     (@won_on is none) == any generation in 1..4 { was_let_down(@family.memories[generation], @day) }
   }
 
+  // No game gets stuck on a panic, short of running out of numbers for its days.
+  claim never panics except ["deep recursion", day_after]
+
   if not @allows(move) { return }
   match move {
     :care(care) => @give(care)
@@ -209,7 +212,7 @@ fn Game.is_perfect_day(self) -> Bool {
 }
 
 fn Game.start_next_day(edit self) {
-  @day += 1
+  @day = day_after(@day)
   @hour = 0
   @pretends_left = pretends_a_night
   @phase = :asking
@@ -218,3 +221,5 @@ fn Game.start_next_day(edit self) {
     @phase = :adopting
   }
 }
+
+fn day_after(day: Int) -> Int { day + 1 }

@@ -46,7 +46,33 @@ pub fn learn(history: [Example]) -> Habits {
     }
   }
 
-  grow(history, last_words(history))
+  claim never panics except ["deep recursion"]
+
+  group = last_words(history)
+  proof few_examples_count(history, group)
+  grow(history, group)
+}
+
+// There are 64 situations, so however long a history is, at most 64 of its examples count.
+spec fn number_of(situation: Situation) -> Int {
+  Situation { signal, is_rumbling, is_dark, is_stormy, has_cat } = situation
+  16 * Int(signal) + 8 * Int(is_rumbling) + 4 * Int(is_dark) + 2 * Int(is_stormy) + Int(has_cat)
+}
+
+proof fn few_examples_count(history: [Example], group: [Int]) {
+  require is_rising(group) and every at in group { is_last_word(history, at) }
+  claim group.size <= 64
+
+  pigeonhole_in_range(
+    group,
+    at => if history.get(at) is some(seen) { number_of(seen.situation) } else { 0 },
+    0,
+    64,
+  )
+}
+
+fn is_small_part_of(history: [Example], group: [Int]) -> Bool {
+  group.size <= 64 and group.all(at => 0 <= at < history.size)
 }
 
 // A newer example replaces an older one from exactly the same situation, so a sock can always be
@@ -70,6 +96,7 @@ pub fn last_words(history: [Example]) -> List<Int> {
 
 // Splits a group of examples by one question after another, until those in each part agree.
 fn grow(history: [Example], group: [Int]) -> Habits {
+  require is_small_part_of(history, group)
   proved require group.size > 0 and is_rising(group)
   proved require every at in group { is_last_word(history, at) }
   claim every situation: Situation { is_taught_by(result.habit_for(situation), history) }
@@ -85,6 +112,7 @@ fn grow(history: [Example], group: [Int]) -> Habits {
     }
   }
 
+  claim never panics except ["deep recursion"]
   claim terminates
   decreases group.size
 
@@ -97,54 +125,61 @@ fn grow(history: [Example], group: [Int]) -> Habits {
   :fork(split.question, grow(history, split.yes), grow(history, split.no))
 }
 
-data Split { question: Question, yes: List<Int>, no: List<Int> }
+data Split { question: Question, impurity: Int, yes: List<Int>, no: List<Int> }
 
-// Each side has just those of the group whose own situations lead to it.
+// Each side is smaller than the group, and has just the examples that lead to it, still in order.
 spec fn divides(split: Split, history: [Example], group: [Int]) -> Bool {
+  if split.yes.size >= group.size or split.no.size >= group.size { return false }
+  if is_rising(group) and not (is_rising(split.yes) and is_rising(split.no)) { return false }
   every at: Int {
     split.yes.has(at) == (group.has(at) and history[at].situation.answers(split.question))
       and split.no.has(at) == (group.has(at) and not history[at].situation.answers(split.question))
   }
 }
 
-fn split_by(question: Question, history: [Example], group: [Int]) -> Split {
-  claim result.yes.size + result.no.size == group.size
-  claim divides(result, history, group)
-  claim if is_rising(group) { is_rising(result.yes) and is_rising(result.no) }
-
-  Split {
-    question,
-    yes: group.filter(at => history[at].situation.answers(question)),
-    no: group.filter(at => not history[at].situation.answers(question)),
+// This is none if the whole group gives the same answer.
+fn split_by(question: Question, history: [Example], group: [Int]) -> Split? {
+  require is_small_part_of(history, group)
+  claim if result is some(split) { divides(split, history, group) }
+  claim if result is none {
+    every at in group {
+      history[at].situation.answers(question) == history[group[0]].situation.answers(question)
+    }
   }
+
+  claim never panics
+
+  yes = group.filter(at => history[at].situation.answers(question))
+  no = group.filter(at => not history[at].situation.answers(question))
+  if yes.is_empty() or no.is_empty() { return none }
+  Split { question, impurity: impurity(history, yes, no), yes, no }
 }
 
 fn best_split(history: [Example], group: [Int]) -> Split? {
-  claim if result is some(split) { split.yes.size < group.size and split.no.size < group.size }
+  require is_small_part_of(history, group)
+  claim never panics
   claim if result is some(split) { divides(split, history, group) }
-  claim if is_rising(group) and result is some(split) {
-    is_rising(split.yes) and is_rising(split.no)
-  }
-
   claim if result is none {
     every at in group { history[at].situation == history[group[0]].situation }
   }
 
   Question.all
-    .map(question => split_by(question, history, group))
-    .filter(split => split.yes.size > 0 and split.no.size > 0)
-    .min_by(split => impurity(history, split))
+    .filter_map(question => split_by(question, history, group))
+    .min_by(split => split.impurity)
 }
 
 // Gini impurity, weighted by size. It's worked out in whole numbers and divided just once, so that
 // equally good questions tie exactly, on any machine.
-fn impurity(history: [Example], split: Split) -> Int {
-  (yes, no) = (split.yes, split.no)
+fn impurity(history: [Example], yes: [Int], no: [Int]) -> Int {
   weighted = disagreements(history, yes) * no.size + disagreements(history, no) * yes.size
   weighted * 1_000_000_000 / (yes.size * no.size)
 }
 
 fn disagreements(history: [Example], group: [Int]) -> Int {
+  require is_small_part_of(history, group)
+  claim 0 <= result <= 5 * 64 * 64
+  claim never panics
+
   Care.all.sum(care => {
     agreeing = group.count(at => history[at].care == care)
     agreeing * (group.size - agreeing)
