@@ -37,6 +37,12 @@ pub live round: List<Memory> = if @current.phase is :watching | :pretending {
 pub live is_playing_out = @turns_hidden > 0
 
 fn without_last_turns(played: Game, count: Int) -> List<List<Memory>> {
+  claim result.size == played.family.memories.size
+  claim every generation, own in played.family.memories {
+    result[generation]
+      == if generation < result.size - count { own } else { own[..max(own.size - 1, 0)] }
+  }
+
   var shown = copy played.family.memories
   for generation in shown.size - count..shown.size { _ = shown[generation].pop() }
   shown

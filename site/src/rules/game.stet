@@ -38,8 +38,17 @@ spec fn hours_played(phase: Phase, hour: Int) -> Int {
 }
 
 pub fn replay(moves: [Move]) -> Game {
+  // Every saved move is played, once and in order.
+  claim Game.play.calls.size == moves.size
+  claim before Game.play(_, played) { moves.get(Game.play.calls.size) == played }
+
   var game = Game {}
-  for move in moves { game.play(move) }
+  for at, move in moves {
+    invariant Game.play.calls.size == at
+
+    game.play(move)
+  }
+
   game
 }
 
