@@ -3,13 +3,16 @@
 // these tests fail, people's saved games have changed, so don't just write those files again.
 import codec
 import json
+import random
 import sha256 { sha256 }
-import test_tabs { css, open_blank_tab, role }
-import ./cast { name_of }
+import test_tabs { BrowserTab, css, open_blank_tab, open_tab, role, wait }
+import ./cast { Character, name_of }
 import ./mobile { lay_out }
 import ./rules/family { habits_from }
-import ./rules/situation { Care, Question }
-import ./words { clue }
+import ./rules/players { kind_move, moves_until }
+import ./rules/situation { Care, Question, Situation }
+import ./visitor { give, open_after }
+import ./words { clue, room_text }
 
 // Sixty days with mistakes, neglect, make-believe and a win. It stops partway through a day.
 const long_save: Str = embed "golden/long_save.json"
@@ -79,4 +82,102 @@ test "the page grows the same family from a long save, and adds to that save" wi
   tab.click("Next")
   expect tab.stored(:local, "your-pets-pet")
     == long_save.replace("\n", "").replace(`]}`, `,"go_on"]}`)
+}
+
+fn saved_moves(tab: BrowserTab) -> List<Move> {
+  json.decode<Save>(tab.stored(:local, "your-pets-pet") else panic("nothing is saved")).moves
+}
+
+// Each sock's situation, as the stage shows it.
+fn on_stage(tab: BrowserTab) -> List<Text> {
+  room = tab.attribute(css(".stage"), "aria-label") else ""
+  Character.all.map(who => {
+    face = tab.attribute(css(".stage [data-sock={who.name}]"), "data-face") else ""
+    is_rumbling = tab.count(css(".stage [data-sock={who.name}] .rumble")) > 0
+    "{face} {is_rumbling} {room}"
+  })
+}
+
+fn as_staged(situation: Situation) -> Text {
+  "{situation.signal.name} {situation.is_rumbling} The laundry room. {room_text(situation)}"
+}
+
+type Step = press(Care) | go_on | change_scene | pause | reload
+
+fn random_step(edit rng: random.Rng) -> Step {
+  match rng.below(10) {
+    0..=2 => :press(Care.all[rng.below(Care.all.size)])
+    3..=6 => :go_on
+    7 => :change_scene
+    8 => :pause
+    else => :reload
+  }
+}
+
+test "two tabs record each press once, with what was on show, however they take turns"
+    with test_tabs {
+  set_time_limit(120s)
+
+  // It's the last hour of day 4, so that a few steps reach make-believe and the next morning.
+  evening = moves_until(4, :bedtime, kind_move)
+  tabs = [open_after(evening[..evening.size - 2]), open_tab("/")]
+  var rng = random.new(each(1, 2, 3))
+  for _ in 0..60 {
+    tab = tabs[rng.below(2)]
+    step = random_step(edit rng)
+    before = replay(saved_moves(tab)).family.memories
+    shown = on_stage(tab)
+    can_care = tab.count(css(".cares button:not([disabled])")) > 0
+    match step {
+      :press(care) => tab.press("{Int(care) + 1}")
+      :go_on => if ["Skip", "Next", "Lights out"].first_where(it => tab.is_visible(it))
+          is some(label) {
+        tab.click(label)
+      }
+      :change_scene => if tab.is_visible(role(:checkbox, "Cat")) {
+        tab.click(role(:checkbox, "Cat"))
+      }
+      :pause => wait(1.2s)
+      :reload => tab.reload()
+    }
+
+    after = replay(saved_moves(tab)).family.memories
+    if can_care and step is :press(care) {
+      for generation, own in after { expect own[..own.size - 1] == before[generation] }
+      expect after.map(own => as_staged(own[own.size - 1].example.situation)) == shown
+      expect after[0].last()?.example.care == care
+    } else {
+      expect after == before
+    }
+
+    for either in tabs {
+      expect either.texts(css(".readiness button")) == ["{after[0].size} memories"]
+      expect either.texts(css(".clock")) == tab.texts(css(".clock"))
+    }
+  }
+
+  expect replay(saved_moves(tabs[0])).day > 4
+}
+
+test "care from another tab in the last second is the only example of that moment" with test_tabs {
+  (slow, quick) = (open_tab("/"), open_tab("/"))
+  give(slow, ["Feed"])
+  wait(19.5s)
+  give(quick, ["Play"])
+  wait(5s)
+  expect saved_moves(slow) == [:care(:feed), :go_on, :care(:play), :go_on]
+}
+
+test "starting over in the middle of another tab's round leaves nothing of it" with test_tabs {
+  (playing, washing) = (open_after(moves_until(4, :asking, kind_move)), open_tab("/"))
+  playing.click("Feed")
+  playing.click(role(:tab, "Tuft"))
+  playing.click("6 memories")
+  washing.click("Start over")
+  washing.click("Wash them")
+  wait(5s)
+  expect playing.is_visible("Nothing has happened yet.")
+  playing.click("Close")
+  playing.click("Cuddle")
+  expect saved_moves(washing) == [:care(:cuddle)] and washing.is_visible("1 memory")
 }
