@@ -48,3 +48,61 @@ test "a habit cites exactly the examples that fit its reasons and haven't been r
   expect fits(situation, reasons)
   expect habits.habit_for(situation).sources == fitting.sorted()
 }
+
+// A plain learner, which shares no code with the real one. Its purity is an exact fraction.
+fn model_tree(history: [Example], group: [Int]) -> Habits {
+  if Set.of(group.map(at => history[at].care)).size == 1 {
+    return leaf(history[group[0]].care, group)
+  }
+
+  var best = Question.cat, best_top = 0, best_bottom = 1
+  for question in [
+    Question.cat,
+    :stormy,
+    :dark,
+    :rumbling,
+    :crying,
+    :yawning,
+    :fidgeting,
+    :humming,
+  ] {
+    (yes, no) = (side(history, group, question, true), side(history, group, question, false))
+    top = agreeing_pairs(history, yes) * no.size + agreeing_pairs(history, no) * yes.size
+    bottom = yes.size * no.size
+    if top * best_bottom > best_top * bottom {
+      best = question
+      best_top = top
+      best_bottom = bottom
+    }
+  }
+
+  :fork(
+    best,
+    model_tree(history, side(history, group, best, true)),
+    model_tree(history, side(history, group, best, false)),
+  )
+}
+
+fn side(history: [Example], group: [Int], question: Question, is_yes: Bool) -> List<Int> {
+  group.filter(at => history[at].situation.answers(question) == is_yes)
+}
+
+fn agreeing_pairs(history: [Example], group: [Int]) -> Int {
+  group.sum(one => group.count(other => history[one].care == history[other].care))
+}
+
+test "a tree asks the question that sorts its examples best, and the earlier of two that tie" (
+  first: Example,
+  rest: List<Example>,
+) {
+  history = [first] + rest
+  var latest = Map<Situation, Int>()
+  for at, seen in history { latest[seen.situation] = at }
+
+  expect learn(history) == model_tree(history, latest.values().sorted())
+}
+
+test "so does the tree of a sock that has been in every situation" (cares: [Care; 64]) {
+  history = List.filled_by(64, at => Example { situation: all_situations[at], care: cares[at] })
+  expect learn(history) == model_tree(history, List.filled_by(64, at => Int(at)))
+}
