@@ -38,3 +38,19 @@ test "after three scenes there's only sleep" {
   tab.click("Lights out")
   expect tab.is_visible("Bobbin has adopted Tuft!")
 }
+
+test "each of a scene's controls changes just its own part of what's remembered" {
+  (control, scene) = each(
+    ("fidgeting", "Fidgeting, cat"),
+    ("Rumbling", "Crying, rumbling, cat"),
+    ("Dark", "Crying, dark, cat"),
+    ("Storm", "Crying, storm, cat"),
+    ("Cat", "Crying"),
+  )
+  tab = open_after(moves_until(2, :bedtime, kind_move))
+  tab.click(control)
+  tab.click("Tuck in")
+  tab.click("Skip")
+  tab.click("Why did Argyle do that?")
+  expect tab.texts(css(".strip span")) == [scene, scene]
+}

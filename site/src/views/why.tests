@@ -1,6 +1,8 @@
 import test_tabs { css, open_tab, role, wait }
+import ../rules/game { replay }
 import ../rules/players { kind_move, moves_until }
 import ../visitor { give, open_after }
+import ../words { habit_text, occasion_text, situation_text }
 
 with test_tabs
 
@@ -59,4 +61,24 @@ test "an open trace survives another tab starting over" {
   other.click("Start over")
   other.click("Wash them")
   expect tab.count(css(".strip li")) == 2
+}
+
+test "each caregiver's Why? quotes the reasons of its choice, and lists all that it cites" {
+  moves = moves_until(7, :watching, kind_move)
+  memories = replay(moves).family.memories
+  tab = open_after(moves)
+  for generation, name in ["Argyle", "Bobbin", "Tuft"] {
+    choice = memories[generation + 1].last()?.choice else panic("a sock gave this care")
+    tab.click("Why did {name} do that?")
+    expect tab.texts(css(".belief q")) == ["{habit_text(choice.reasons, choice.habit.care)}."]
+    listed = tab.texts(role(:treeitem))
+    expect listed.size == choice.habit.sources.size
+    for row, at in choice.habit.sources {
+      source = memories[generation][at]
+      expect listed[row].starts_with(occasion_text(source.occasion))
+      expect listed[row].ends_with(situation_text(source.example.situation))
+    }
+
+    tab.click("Close")
+  }
 }
