@@ -1,5 +1,7 @@
+import ./family { Occasion }
 import ./game { replay }
 import ./players { kind_move, moves_until }
+import ./situation { Example }
 
 test "every trail from the youngest goes through cited examples of the same care, to the player" {
   memories = replay(moves_until(8, :asking, kind_move)).family.memories
@@ -11,4 +13,18 @@ test "every trail from the youngest goes through cited examples of the same care
       expect memories[3 - step][trail[step]].example.care == start.example.care
     }
   }
+}
+
+test "a trail takes the source that's most like the situation, and the newer of two that tie" {
+  memories = [
+    Situation { signal: :crying, has_cat: true },
+    Situation { signal: :crying, is_dark: true },
+    Situation { signal: :humming, is_stormy: true },
+  ].map(situation => Memory {
+    example: Example { situation, care: :feed },
+    occasion: Occasion { day: 1, hour: none },
+    choice: none,
+  })
+
+  expect most_like(Situation { signal: :crying }, memories, [0, 1, 2]) == 1
 }

@@ -26,3 +26,20 @@ test "a replaced memory is kept, and can still be traced" {
   tab.click("Why memory 1?")
   expect tab.texts(css(".belief q")) == ["Cat: feed."]
 }
+
+test "a long diary calls a memory replaced just when a later one has its situation" {
+  tab = open_after(moves_until(12, :asking, kind_move))
+  tab.click("66 memories")
+
+  // The newest memory comes first.
+  var seen = Set<Text>(), replaced = 0
+  cells = tab.texts(css("td")).filter(text => not text.is_empty())
+  for row in cells.chunks(5) {
+    (situation, lesson) = (row[2], row[4])
+    expect lesson == if seen.has(situation) { "Replaced" } else { "Good" }
+    replaced += Int(seen.has(situation))
+    seen.add(situation)
+  }
+
+  expect replaced > 0
+}

@@ -1,6 +1,10 @@
 import test_tabs { css }
+import ../rules/family { choose }
+import ../rules/game { replay }
 import ../rules/players { moves_until, teaching_move }
+import ../rules/situation { Situation }
 import ../visitor { open_after }
+import ../words { habit_text }
 
 with test_tabs
 
@@ -19,6 +23,8 @@ test "a perfect day is celebrated, and then the game goes on" {
   expect tab.texts(css(".heirloom q")) == ["Yawning, dark? Play!"]
   tab.click("Why?")
   expect tab.is_visible("Where did Tuft get that idea?")
+  choice = choose(replay(moves).family.memories[2], Situation { signal: :yawning, is_dark: true })
+  expect tab.texts(css(".belief q")) == ["{habit_text(choice.reasons, :play)}."]
   tab.click("Close")
   tab.click("Keep playing")
   tab.click("Lights out")

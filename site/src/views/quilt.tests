@@ -28,3 +28,16 @@ test "make-believe adds nothing to the quilt" {
   give(tab, ["Cuddle"])
   expect tab.texts(css(".score")) == ["6/6", "3/6"]
 }
+
+test "a full care label gives the rules that the scores are proved to follow" {
+  tab = open_after(moves_until(5, :asking, kind_move))
+  expect tab.texts(css(".care-label dt, .care-label dd")) == [
+    "Rumbling, any mood", "Feed",
+    "Crying", "Cuddle",
+    "Yawning in the dark", "Tuck in",
+    "Yawning in daylight", "Play",
+    "Fidgeting in a storm", "Cuddle",
+    "Fidgeting, no storm", "Play",
+    "Humming", "Do nothing",
+  ]
+}

@@ -82,3 +82,29 @@ test "each caregiver's Why? quotes the reasons of its choice, and lists all that
     tab.click("Close")
   }
 }
+
+type Opener = quilt | diary | tree
+
+test "the quilt, the diary and the tree each trace a younger sock's choice to the same examples" {
+  tab = open_after(moves_until(7, :watching, kind_move))
+  outcome = tab.texts(css(".outcomes span"))[3]
+  tab.click("Why did Tuft do that?")
+  trace = css(".belief q, [role=treeitem]")
+  expected = tab.texts(trace)
+  tab.click("Close")
+
+  match each(Opener.quilt, Opener.diary, Opener.tree) {
+    :quilt => tab.click("Sunrise: {outcome}")
+    :diary => {
+      tab.click(role(:tab, "Lint"))
+      tab.click("19 memories")
+      tab.click("Why memory 19?")
+    }
+    :tree => {
+      tab.click(role(:tab, "Tuft"))
+      tab.press_in(css(".is-lit .charm"), "enter")
+    }
+  }
+
+  expect tab.is_visible("Where did Tuft get that idea?") and tab.texts(trace) == expected
+}
