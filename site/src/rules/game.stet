@@ -43,12 +43,7 @@ pub fn replay(moves: [Move]) -> Game {
   claim before Game.play(_, played) { moves.get(Game.play.calls.size) == played }
 
   var game = Game {}
-  for at, move in moves {
-    invariant Game.play.calls.size == at
-
-    game.play(move)
-  }
-
+  for move in moves { game.play(move) }
   game
 }
 

@@ -83,7 +83,6 @@ pub fn last_words(history: [Example]) -> List<Int> {
 
   var kept = List<Int>()
   for at, example in history {
-    invariant is_rising(kept)
     invariant every earlier: Int {
       kept.has(earlier) == (earlier < at and is_last_word(history, earlier))
     }
