@@ -27,25 +27,49 @@ saved in your browser.
 
 ## Its rules, and what's proved
 
+The rules on moves are proved of `Game.play`, which the page calls for every move, and hold however
+long a game goes on.
+
 | Rule | What's proved |
 |-|-|
-| Every choice can be traced to examples that the caregiver received | Each choice cites at least one example that the caregiver already had, and all that it cites show that same care. So no sock gets a kind of care that you never gave. |
-| Doing nothing is an example too | Each round adds exactly one memory to every sock, whatever was done, and changes none of the older ones. |
+| Every choice can be traced to examples that the caregiver received | The reasons that are kept with a choice are the answers on its way down the caregiver's tree. They're true of its situation, and none is left out. It cites just those of the caregiver's examples that fit the reasons and hadn't been replaced, once each. There's at least one, and all show that same care. So no sock gets a kind of care that you never gave. |
+| Doing nothing is an example too | Each round adds exactly one memory to every sock, whatever was done. It has that day, that hour and the sock's own situation at that hour, and Argyle's has the care that you chose. |
 | Each sock learns only from the one directly above it | An adopted sock starts with no memories. Each that it gains is what the sock above it chose, by a tree grown from all of that sock's memories and nothing else. |
-| Identical histories give identical habits | Two socks with the same examples in the same order have the same tree, whatever their family, generation or dates. |
+| Identical histories give identical habits | Two socks with the same examples in the same order have the same tree, and make the same choices for the same reasons, whoever gave those examples and whenever. |
+| Nothing is forgotten or made up | No move removes a sock, or removes or changes a memory. Going on and sleeping add no memories, and a move at the wrong time changes nothing. |
 | A sock can be corrected | In a situation that it has been in, it does what was last done for it there. |
-| The win is earned | It comes just when a day ends with all three caregivers on six out of six. Counting those scores is only tested. |
+| Make-believe reaches every generation | Every sock remembers a scene once, with the situation and the care that you gave it, and as make-believe. |
+| The win is earned | It comes at the end of the first day on which none of the three caregivers made a mistake, and is never taken back. A day has six hours, each played once. A score counts those in which the care was right, and leaves out make-believe. The quilt calls that same function. |
 
-It's also proved that a move at the wrong time changes nothing, that what a sock needs never depends
-on the cat, and that *Start over* waits for a yes. The proofs are about calls that return, and don't
-rule out a panic.
+It's also proved that:
 
-These are only tested:
+- One sock is adopted each morning until there are four, and what a sock needs never depends on the
+  cat.
+- A trail for "Why?" that's begun along cited examples is finished along them, all the way to you.
+- A habit in the laid-out tree is the one that the sock uses wherever the answers above it are true,
+  and those answers are its reasons. That every habit is in the layout is only tested.
+- While a round plays out, only the newest memories of the youngest socks are held back.
+- A replay plays each move once, in order, and *Start over* waits for a yes.
+- `Game.play` never panics, unless it runs out of stack or of numbers for its days.
 
-- Which question a tree asks first, and that a habit cites exactly the examples that fit its reasons.
-- That make-believe reaches every generation, and that a family can still win after four bad days.
-- The days' events, the 20-second clock, the keys, saving, and playing in two tabs.
-- Everything that's drawn or written on the page, including the trees, the traces and the scores.
+### Where the proofs stop
+
+They're about calls that return. Growing a tree is proved to end, but a day's moods are drawn again
+and again until they differ, and it's only tested that this ends. A view may still panic. The
+`require` on a trail's length, and the one that a sock has a memory when the page asks what it would
+do, are checked at run time. The claim on *Start over* rests on Stet's experimental model of pages.
+
+No claim says what a view draws, or which values it passes to the rules. So these are only tested:
+
+- That the stage shows the situation that gets recorded, and a scene's controls set what they say.
+- Everything else that's drawn or written, including the trees, the traces, the scores, the words
+  for each reason, and that the care label gives the rules that the scores follow.
+- That each of a tree's questions looks at the thing that it names, and which one is asked first.
+  That choice is compared with a plain learner.
+- The days' events, three scenes a night, and that a family can still win after four bad days.
+- The 20-second clock, the keys, saving, and playing in two tabs. A browser can't lock its storage,
+  so if two tabs make moves within a few milliseconds, one of them may be lost.
+- That an old save still gives the same family.
 
 ## The code
 
@@ -53,7 +77,8 @@ In site/src, `rules/` has no vars or views. Start with `learning.stet`, `family.
 `game.stet`. `session.stet` holds the game, `views/` has the panels and `art/` has the drawings.
 
 A save is just the list of your moves, and is replayed on loading. So a change to the days or to the
-learning changes the games that people have saved.
+learning changes the games that people have saved. To catch that, `session.tests` loads a fixed save
+of 60 days from `golden/`, and checks every memory of every sock, with its reasons and sources.
 
 The page uses Stet's look, icons, dialogs, tabs, tooltips, shortcuts, data table, tree view and
 zoomable. Two were left where they might have fitted:

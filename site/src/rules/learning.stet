@@ -47,6 +47,7 @@ pub fn learn(history: [Example]) -> Habits {
   }
 
   claim never panics except ["deep recursion"]
+  claim terminates
 
   group = last_words(history)
   proof few_examples_count(history, group)
