@@ -181,3 +181,13 @@ test "starting over in the middle of another tab's round leaves nothing of it" w
   playing.click("Cuddle")
   expect saved_moves(washing) == [:care(:cuddle)] and washing.is_visible("1 memory")
 }
+
+test "a tab that's behind doesn't save its old game over a newer one" with test_tabs {
+  tab = open_tab("/")
+  give(tab, ["Feed"])
+  newer = moves_until(4, :watching, kind_move)
+  tab.store(:local, "your-pets-pet", json.encode(Save { moves: newer }), is_heard: false)
+  if each(true, false) { tab.click("Play") } else { wait(21s) }
+  expect saved_moves(tab) == newer
+  expect tab.texts(css(".clock, .prompt h2")) == ["Day 4 · Sunrise", "Just right."]
+}
