@@ -15,6 +15,8 @@ import ./views/stage { Stage }
 import ./views/why { Why }
 import ./words { hour_names }
 
+// A saved game is only ever added to, unless the player agrees to start over.
+claim never uses Storage.set except [session.record, session.start_over, patience.set_waits_forever]
 claim before session.start_over() { dialog.confirm returned true }
 
 view Page() {

@@ -10,6 +10,16 @@ const beat = 1.1s
 data Save { moves: List<Move> = [] }
 Save is Json
 
+// `seen` has the moves of the game that the player was looking at. Another tab may have gone on
+// from there, or started over, without this one having heard yet.
+fn Save.add(edit self, move: Move, seen: [Move]) -> Bool {
+  claim result == (old @moves == seen)
+  claim @moves == if result { old @moves + [move] } else { old @moves }
+
+  @moves = seen + [move]
+  true
+}
+
 live saved = storage.slot("your-pets-pet", Save {}, on.outside_change: load())
 
 var moves: List<Move> = @saved.value.moves
@@ -54,9 +64,14 @@ pub fn play(move: Move) {
   @is_player_here = true
   @was_too_slow = false
   @current.play(move)
+  _ = record(move)
   @moves.push(move)
-  @saved.set(Save { moves: @moves })
   if move is :care(_) | :pretend(_) { play_out() }
+}
+
+fn record(move: Move) -> Bool {
+  seen = copy @moves
+  @saved.change(it => it.add(move, seen))
 }
 
 pub fn let_moment_pass() {

@@ -9,7 +9,8 @@ import test_tabs { BrowserTab, css, open_blank_tab, open_tab, role, wait }
 import ./cast { Character, name_of }
 import ./mobile { lay_out }
 import ./rules/family { habits_from }
-import ./rules/players { kind_move, moves_until }
+import ./rules/game { Phase }
+import ./rules/players { kind_move, moves_until, teaching_move }
 import ./rules/situation { Care, Question, Situation }
 import ./visitor { give, open_after }
 import ./words { clue, room_text }
@@ -190,4 +191,26 @@ test "a tab that's behind doesn't save its old game over a newer one" with test_
   if each(true, false) { tab.click("Play") } else { wait(21s) }
   expect saved_moves(tab) == newer
   expect tab.texts(css(".clock, .prompt h2")) == ["Day 4 · Sunrise", "Just right."]
+}
+
+test "wherever a tab was left, its next press only brings it up to date" with test_tabs {
+  won = moves_until(6, :asking, teaching_move)
+  (day, phase, press) = each(
+    (2, Phase.adopting, "Start the day"),
+    (2, Phase.asking, "Feed"),
+    (2, Phase.watching, "Next"),
+    (2, Phase.bedtime, "Feed"),
+    (2, Phase.bedtime, "Lights out"),
+    (2, Phase.pretending, "Next"),
+    (5, Phase.celebrating, "Keep playing"),
+  )
+  left = moves_until(day, phase, teaching_move)
+  tab = open_after(left)
+
+  // The other tab has played on, or started over, or got just as far with a different family.
+  newer = each(won, List<Move>(), [Move.care(:nothing)] + left[1..])
+  tab.store(:local, "your-pets-pet", json.encode(Save { moves: newer }), is_heard: false)
+  tab.click(press)
+  expect saved_moves(tab) == newer
+  expect tab.screen() == open_tab("/").screen()
 }

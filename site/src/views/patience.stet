@@ -34,13 +34,15 @@ pub view Patience(is_paused: Bool) {
   }
 }
 
+fn set_waits_forever(is_on: Bool) { @waits_forever.set(is_on) }
+
 pub view PatienceSwitch() {
   <label>
     <input
       type="checkbox"
       role="switch"
       checked={@waits_forever.value}
-      on.change={@waits_forever.set(checked)}
+      on.change={set_waits_forever(checked)}
     />
     "No hurry"
   </label>
