@@ -16,7 +16,8 @@ fn Save.add(edit self, move: Move, seen: [Move]) -> Bool {
   claim result == (old @moves == seen)
   claim @moves == if result { old @moves + [move] } else { old @moves }
 
-  @moves = seen + [move]
+  if @moves != seen { return false }
+  @moves.push(move)
   true
 }
 
@@ -58,13 +59,18 @@ fn without_last_turns(played: Game, count: Int) -> List<List<Memory>> {
   shown
 }
 
-pub fn play(move: Move) {
+pub fn play(move: Move, is_too_slow: Bool = false) {
   if not @current.allows(move) { return }
+  if not record(move) {
+    // The move was meant for a moment that's over, so it mustn't teach anything about this one.
+    load()
+    return
+  }
+
   skip_ahead()
   @is_player_here = true
-  @was_too_slow = false
+  @was_too_slow = is_too_slow
   @current.play(move)
-  _ = record(move)
   @moves.push(move)
   if move is :care(_) | :pretend(_) { play_out() }
 }
@@ -74,10 +80,7 @@ fn record(move: Move) -> Bool {
   @saved.change(it => it.add(move, seen))
 }
 
-pub fn let_moment_pass() {
-  play(:care(:nothing))
-  @was_too_slow = true
-}
+pub fn let_moment_pass() { play(:care(:nothing), is_too_slow: true) }
 
 pub fn start_over() {
   @saved.set(Save {})

@@ -214,3 +214,14 @@ test "wherever a tab was left, its next press only brings it up to date" with te
   expect saved_moves(tab) == newer
   expect tab.screen() == open_tab("/").screen()
 }
+
+test "moves that there was no room for are saved once there is" with test_tabs {
+  tab = open_tab("/")
+  give(tab, ["Feed"])
+  tab.set_storage_full(true)
+  give(tab, ["Play"])
+  expect tab.is_visible("Your changes couldn't be saved on this device.")
+  tab.set_storage_full(false)
+  tab.click("Cuddle")
+  expect saved_moves(tab) == [:care(:feed), :go_on, :care(:play), :go_on, :care(:cuddle)]
+}
