@@ -225,3 +225,15 @@ test "moves that there was no room for are saved once there is" with test_tabs {
   tab.click("Cuddle")
   expect saved_moves(tab) == [:care(:feed), :go_on, :care(:play), :go_on, :care(:cuddle)]
 }
+
+// This takes a few seconds, and several minutes if each move has the whole game replayed.
+test "a second tab keeps up with a long game" with test_tabs {
+  set_time_limit(60s)
+  played = moves_until(100, :bedtime, kind_move)
+  tab = open_after(played[..played.size - 200])
+  for count in played.size - 200..=played.size {
+    tab.store(:local, "your-pets-pet", json.encode(Save { moves: played[..count] }))
+  }
+
+  expect tab.texts(css(".clock, .readiness button")) == ["Day 100 · Make-believe", "600 memories"]
+}
