@@ -2,7 +2,7 @@
 import json { Json }
 import storage
 import ./rules/family { Memory }
-import ./rules/game { Game, Move, replay }
+import ./rules/game { Game, Move, catch_up, replay }
 
 const beat = 1.1s
 
@@ -93,8 +93,8 @@ fn restore(moves: [Move]) {
   skip_ahead()
   @is_player_here = false
   @was_too_slow = false
+  catch_up(edit @current, @moves, moves)
   @moves = moves
-  @current = replay(moves)
 }
 
 pub fn skip_ahead() {

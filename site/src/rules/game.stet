@@ -47,6 +47,16 @@ pub fn replay(moves: [Move]) -> Game {
   game
 }
 
+// Turns the game that came of `seen` into the one that comes of `moves`.
+pub fn catch_up(edit game: Game, seen: [Move], moves: [Move]) {
+  // Each new move is played once, in order, and the game's past isn't played again.
+  spec known = if moves.starts_with(seen) { seen.size } else { 0 }
+  claim Game.play.calls.size == moves.size - known
+  claim before Game.play(_, played) { moves.get(known + Game.play.calls.size) == played }
+
+  game = replay(moves)
+}
+
 pub fn Game.allows(self, move: Move) -> Bool {
   claim result == is_timely(move, @phase, @pretends_left)
 
