@@ -54,7 +54,11 @@ pub fn catch_up(edit game: Game, seen: [Move], moves: [Move]) {
   claim Game.play.calls.size == moves.size - known
   claim before Game.play(_, played) { moves.get(known + Game.play.calls.size) == played }
 
-  game = replay(moves)
+  if moves.starts_with(seen) {
+    for move in moves[seen.size..] { game.play(move) }
+  } else {
+    game = replay(moves)
+  }
 }
 
 pub fn Game.allows(self, move: Move) -> Bool {

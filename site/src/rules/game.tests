@@ -87,3 +87,17 @@ test "a family can recover from four days of nothing but one kind of care" {
 test "a family can recover from any start" (cares: [Care; 24]) {
   expect day_won_by_teaching(careless_game(cares)) is not none
 }
+
+fn rounds(cares: [Care]) -> List<Move> { cares.flat_map(care => [Move.care(care), :go_on]) }
+
+test "catching up gives the same game as a replay" (
+  shared: List<Care>,
+  ours: Care?,
+  theirs: List<Care>,
+) {
+  var seen = rounds(shared)
+  if ours is some(care) { seen.push(:care(care)) }
+  var game = replay(seen)
+  catch_up(edit game, seen, rounds(shared + theirs))
+  expect game == replay(rounds(shared + theirs))
+}
