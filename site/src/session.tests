@@ -237,3 +237,12 @@ test "a second tab keeps up with a long game" with test_tabs {
 
   expect tab.texts(css(".clock, .readiness button")) == ["Day 100 · Make-believe", "600 memories"]
 }
+
+// A test can't kill its browser, so this takes away what a crash can, which is all but `:unsent`.
+test "a game outlasts a browser that's killed" with test_tabs {
+  tab = open_tab("/")
+  give(tab, ["Feed", "Play"])
+  for key in tab.stored_keys(:local) { tab.store(:local, key, none, is_heard: false) }
+  tab.reload()
+  expect tab.texts(css(".clock")) == ["Day 1 · Noon"]
+}
