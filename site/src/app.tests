@@ -74,6 +74,7 @@ test "starting over asks first" {
 test "the game goes on with a damaged save, and with no room to save" {
   tab = open_tab("/")
   tab.store(:local, "your-pets-pet", "moth holes")
+  tab.store(:unsent, "game", "moth holes")
   tab.reload()
   tab.set_storage_full(true)
   give(tab, ["Feed", "Play"])

@@ -21,7 +21,10 @@ fn Save.add(edit self, move: Move, seen: [Move]) -> Bool {
   true
 }
 
-live saved = storage.slot("your-pets-pet", Save {}, on.outside_change: load())
+// Only `:unsent` outlasts a crash. The first release saved in `:local`, so a game from there stands
+// in until something has been saved here.
+live first_release = storage.slot("your-pets-pet", Save {}, on.outside_change: load())
+live saved = storage.slot("game", @first_release.value, area: :unsent, on.outside_change: load())
 
 var moves: List<Move> = @saved.value.moves
 pub var current: Game = replay(@saved.value.moves)

@@ -81,12 +81,11 @@ test "the page grows the same family from a long save, and adds to that save" wi
   }
 
   tab.click("Next")
-  expect tab.stored(:local, "your-pets-pet")
-    == long_save.replace("\n", "").replace(`]}`, `,"go_on"]}`)
+  expect tab.stored(:unsent, "game") == long_save.replace("\n", "").replace(`]}`, `,"go_on"]}`)
 }
 
 fn saved_moves(tab: BrowserTab) -> List<Move> {
-  json.decode<Save>(tab.stored(:local, "your-pets-pet") else panic("nothing is saved")).moves
+  json.decode<Save>(tab.stored(:unsent, "game") else panic("nothing is saved")).moves
 }
 
 // Each sock's situation, as the stage shows it.
@@ -187,7 +186,7 @@ test "a tab that's behind doesn't save its old game over a newer one" with test_
   tab = open_tab("/")
   give(tab, ["Feed"])
   newer = moves_until(4, :watching, kind_move)
-  tab.store(:local, "your-pets-pet", json.encode(Save { moves: newer }), is_heard: false)
+  tab.store(:unsent, "game", json.encode(Save { moves: newer }), is_heard: false)
   if each(true, false) { tab.click("Play") } else { wait(21s) }
   expect saved_moves(tab) == newer
   expect tab.texts(css(".clock, .prompt h2")) == ["Day 4 · Sunrise", "Just right."]
@@ -209,7 +208,7 @@ test "wherever a tab was left, its next press only brings it up to date" with te
 
   // The other tab has played on, or started over, or got just as far with a different family.
   newer = each(won, List<Move>(), [Move.care(:nothing)] + left[1..])
-  tab.store(:local, "your-pets-pet", json.encode(Save { moves: newer }), is_heard: false)
+  tab.store(:unsent, "game", json.encode(Save { moves: newer }), is_heard: false)
   tab.click(press)
   expect saved_moves(tab) == newer
   expect tab.screen() == open_tab("/").screen()
@@ -232,7 +231,7 @@ test "a second tab keeps up with a long game" with test_tabs {
   played = moves_until(100, :bedtime, kind_move)
   tab = open_after(played[..played.size - 200])
   for count in played.size - 200..=played.size {
-    tab.store(:local, "your-pets-pet", json.encode(Save { moves: played[..count] }))
+    tab.store(:unsent, "game", json.encode(Save { moves: played[..count] }))
   }
 
   expect tab.texts(css(".clock, .readiness button")) == ["Day 100 · Make-believe", "600 memories"]
@@ -245,4 +244,23 @@ test "a game outlasts a browser that's killed" with test_tabs {
   for key in tab.stored_keys(:local) { tab.store(:local, key, none, is_heard: false) }
   tab.reload()
   expect tab.texts(css(".clock")) == ["Day 1 · Noon"]
+}
+
+test "a game from the first release doesn't come back after starting over" with test_tabs {
+  tab = open_blank_tab()
+  tab.store(:local, "your-pets-pet", `{"moves":[{"care":"feed"},"go_on"]}`)
+  tab.visit("/")
+  other = open_tab("/")
+  expect other.texts(css(".clock")) == ["Day 1 · Morning"]
+  tab.click("Start over")
+  tab.click("Wash them")
+  tab.reload()
+  for either in [tab, other] { expect either.texts(css(".clock")) == ["Day 1 · Sunrise"] }
+}
+
+test "a game goes on from where a tab of the first release has got to" with test_tabs {
+  tab = open_tab("/")
+  tab.store(:local, "your-pets-pet", `{"moves":[{"care":"feed"},"go_on"]}`)
+  tab.click("Play")
+  expect saved_moves(tab) == [:care(:feed), :go_on, :care(:play)]
 }

@@ -1,6 +1,6 @@
 // Steps that the page tests share.
 import json
-import test_tabs { BrowserTab, open_blank_tab }
+import test_tabs { BrowserTab, open_tab }
 import ./rules/game { Move }
 
 pub const kind_first_day: List<Text> = ["Feed", "Play", "Cuddle", "Do nothing", "Feed", "Tuck in"]
@@ -16,8 +16,8 @@ pub fn give(tab: BrowserTab, cares: [Text]) {
 
 // Opens the page on a saved game.
 pub fn open_after(moves: List<Move>) -> BrowserTab {
-  tab = open_blank_tab()
-  tab.store(:local, "your-pets-pet", `{"moves":` + json.encode(moves) + `}`)
-  tab.visit("/")
+  tab = open_tab("/")
+  tab.store(:unsent, "game", `{"moves":` + json.encode(moves) + `}`, is_heard: false)
+  tab.reload()
   tab
 }
