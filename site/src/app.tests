@@ -152,3 +152,11 @@ test "a double click on Start the day doesn't press the care button that takes i
   expect feed.y < start.y + start.height / 2.0 < feed.y + feed.height
   expect tab.is_visible("6 memories")
 }
+
+test "a key that's still held from the last moment teaches nothing in the next" {
+  tab = open_tab("/")
+  tab.key_down("1")
+  tab.click("Next")
+  tab.key_repeat("1")
+  expect tab.texts(css(".readiness button")) == ["1 memory"]
+}
