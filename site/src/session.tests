@@ -264,3 +264,15 @@ test "a game goes on from where a tab of the first release has got to" with test
   tab.click("Play")
   expect saved_moves(tab) == [:care(:feed), :go_on, :care(:play)]
 }
+
+test "no key makes a move by repeating, in any phase" with test_tabs {
+  key = each("1", "2", "3", "4", "5", "enter")
+  tab = open_tab("/")
+  tab.key_down(key)
+  for phase in Phase.all {
+    played = moves_until(if phase == :celebrating { 5 } else { 2 }, phase, teaching_move)
+    tab.store(:unsent, "game", json.encode(Save { moves: played }))
+    tab.key_repeat(key)
+    expect saved_moves(tab) == played
+  }
+}
