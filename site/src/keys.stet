@@ -16,6 +16,7 @@ pub table key_for(care: Care) -> shortcuts.Keys {
 }
 
 pub fn press(event: KeyEvent) {
+  if event.repeat { return }
   commands = Care.all.map(care => shortcuts.Command {
     id: care,
     label: care_title(care),
