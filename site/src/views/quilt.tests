@@ -1,4 +1,4 @@
-import test_tabs { css, open_tab, wait }
+import test_tabs { css, open_tab, role, wait }
 import ../rules/players { kind_move, moves_until }
 import ../visitor { give, open_after }
 
@@ -40,4 +40,13 @@ test "a full care label gives the rules that the scores are proved to follow" {
     "Fidgeting, no storm", "Play",
     "Humming", "Do nothing",
   ]
+}
+
+test "the keyboard can find out what one of the player's own squares means" {
+  tab = open_tab("/")
+  give(tab, ["Play"])
+  tab.press_in("Do nothing", "tab")
+  wait(1s)
+  expect tab.texts(role(:tooltip))
+    == ["Sunrise: You played with Argyle, who was hungry and wanted food."]
 }
