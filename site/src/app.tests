@@ -1,6 +1,6 @@
 import test_tabs { css, open_tab, wait }
 import ./rules/game { Phase }
-import ./rules/players { kind_move, moves_until }
+import ./rules/players { kind_move, moves_until, teaching_move }
 import ./visitor { give, kind_first_day, open_after }
 
 with test_tabs
@@ -159,4 +159,10 @@ test "a key that's still held from the last moment teaches nothing in the next" 
   tab.click("Next")
   tab.key_repeat("1")
   expect tab.texts(css(".readiness button")) == ["1 memory"]
+}
+
+test "the keyboard can reach everything that has a tooltip" {
+  phase = each(Phase.all)
+  tab = open_after(moves_until(if phase == :celebrating { 5 } else { 4 }, phase, teaching_move))
+  expect tab.count(css("[data-tip]")) == tab.count(css("[data-tip]:is(button, [tabindex='0'])"))
 }
