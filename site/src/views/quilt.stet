@@ -57,7 +57,7 @@ view Square(generation: Int, hour: Int, memory: Memory) {
   label = "{hour_names[hour]}: {outcome_text(generation, memory.example)}"
 
   if generation == 0 {
-    <span class="square" role="img" aria-label={label} data-tip={label}>
+    <span class="square" role="img" tabindex="0" aria-label={label} data-tip={label}>
       <Cloth memory={memory}/>
     </span>
   } else {
