@@ -1,5 +1,4 @@
 import test_tabs { css, open_tab, role, wait }
-import ../rules/game { Move }
 import ../rules/players { kind_move, moves_until }
 import ../rules/situation { Care }
 import ../visitor { give, kind_first_day, open_after }
@@ -56,21 +55,18 @@ test "the lit habit is first the care that a sock got, and then the care that it
   expect tab.attribute(css(".is-lit .prop"), "data-care") == "play"
 }
 
-// How wide a habit is on a small phone's screen, once its tree is zoomed all the way in.
-fn zoomed_habit_width(moves: List<Move>) -> F64 {
-  tab = open_after(moves)
-  tab.resize(360, 740)
-  for _ in 0..8 { tab.press_in("Zoom in", "enter") }
-  wait(1s)
-  tab.bounding_boxes(css(".charm > circle"))[0].width
-}
-
-test "a careless player's tree can be read on a phone" {
-  careless = moves_until(20, :asking, it => if it.phase == :asking {
+test "a tree of any size zooms in to its full size, even on a phone" {
+  careless = moves_until(each(2, 8, 20, 60), :asking, it => if it.phase == :asking {
     :care(Care.all[(it.day + it.hour) % 5])
   } else {
     kind_move(it)
   })
 
-  expect zoomed_habit_width(careless) >= 44.0
+  tab = open_after(careless)
+  tab.resize(360, 740)
+  for _ in 0..8 { tab.press_in("Zoom in", "enter") }
+  wait(1s)
+
+  // A habit is drawn 44 units wide.
+  expect tab.bounding_boxes(css(".charm > circle")).all(box => box.width >= 44.0)
 }
