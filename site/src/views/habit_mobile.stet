@@ -1,4 +1,6 @@
+import extra/zoomable { Zoomable }
 import ../art/props { Prop }
+import ../cast { name_of }
 import ../inquiry
 import ../mobile { Ornament, lay_out, row_height }
 import ../rules/habits { Habit, Habits, fits }
@@ -8,6 +10,9 @@ import ../words { clue, habit_text }
 // A small tree hangs in the middle of this much space, so that it isn't blown up to fill the panel.
 const least_width = 450
 const least_height = 130
+
+// A wider tree is shrunk to fit, so it zooms in that much further.
+const small_tree_zoom = 3.0
 
 const room_above = 36
 const room_below = 42
@@ -19,36 +24,41 @@ pub view HabitMobile(generation: Int, habits: Habits, blind_spots: [Situation], 
   width = max(@mobile.width, least_width)
   height = max(@mobile.height, least_height) + room_above + room_below
 
-  <svg
-    class="mobile"
-    viewBox="{(@mobile.width - width) / 2} {-room_above} {width} {height}"
-    role="group"
-    aria-label="Habits"
+  <Zoomable
+    label="{name_of(generation)}'s decision tree"
+    most={small_tree_zoom * F64(width) / F64(least_width)}
   >
-    for at, ornament in @mobile.ornaments key at {
-      <g
-        class="ornament"
-        class.is-lit={lit is some(situation) and fits(situation, ornament.path)}
-        transform="translate({ornament.x} {ornament.y})"
-      >
-        <Thread ornament={ornament}/>
-        match ornament.shape {
-          :question(question) => {
-            <rect class="tag" x="-48" y="-13" width="96" height="26" rx="13"/>
-            <text class="question" y="5">"{clue(question, true)}?"</text>
+    <svg
+      class="mobile"
+      viewBox="{(@mobile.width - width) / 2} {-room_above} {width} {height}"
+      role="group"
+      aria-label="Habits"
+    >
+      for at, ornament in @mobile.ornaments key at {
+        <g
+          class="ornament"
+          class.is-lit={lit is some(situation) and fits(situation, ornament.path)}
+          transform="translate({ornament.x} {ornament.y})"
+        >
+          <Thread ornament={ornament}/>
+          match ornament.shape {
+            :question(question) => {
+              <rect class="tag" x="-48" y="-13" width="96" height="26" rx="13"/>
+              <text class="question" y="5">"{clue(question, true)}?"</text>
+            }
+            :habit(habit) => {
+              <Charm
+                habit={habit}
+                label={habit_text(ornament.path, habit.care)}
+                is_shaky={blind_spots.any(it => fits(it, ornament.path))}
+                on.pick={inquiry.ask_about_habit(generation, habit, ornament.path)}
+              />
+            }
           }
-          :habit(habit) => {
-            <Charm
-              habit={habit}
-              label={habit_text(ornament.path, habit.care)}
-              is_shaky={blind_spots.any(it => fits(it, ornament.path))}
-              on.pick={inquiry.ask_about_habit(generation, habit, ornament.path)}
-            />
-          }
-        }
-      </g>
-    }
-  </svg>
+        </g>
+      }
+    </svg>
+  </Zoomable>
 }
 
 view Thread(ornament: Ornament) {

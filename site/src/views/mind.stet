@@ -1,5 +1,4 @@
 // A look inside each sock's head.
-import extra/zoomable { Zoomable }
 import widgets/tabs
 import ../art/sock { Portrait }
 import ../cast { character, name_of }
@@ -54,14 +53,12 @@ view Learned(generation: Int, habits: Habits) {
       {session.memories[generation].size.with_noun("memory", "memories")}
     </button>
   </div>
-  <Zoomable label="{name_of(generation)}'s decision tree" most={3.0}>
-    <HabitMobile
-      generation={generation}
-      habits={habits}
-      blind_spots={@mistaken}
-      lit={on_its_mind(generation)}
-    />
-  </Zoomable>
+  <HabitMobile
+    generation={generation}
+    habits={habits}
+    blind_spots={@mistaken}
+    lit={on_its_mind(generation)}
+  />
   <small class="muted">"Pick a habit to see its examples. Dashed ones are sometimes wrong."</small>
 }
 
