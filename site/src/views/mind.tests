@@ -70,3 +70,12 @@ test "a tree of any size zooms in to its full size, even on a phone" {
   // A habit is drawn 44 units wide.
   expect tab.bounding_boxes(css(".charm > circle")).all(box => box.width >= 44.0)
 }
+
+test "a new game stays on Argyle's habits, whoever was picked in the last one" {
+  tab = open_after(moves_until(4, :asking, kind_move))
+  tab.click(role(:tab, "Lint"))
+  tab.click("Start over")
+  tab.click("Wash them")
+  give(tab, kind_first_day)
+  expect tab.texts(css("[aria-selected=true]")) == ["Argyle"]
+}
