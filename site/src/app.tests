@@ -1,4 +1,4 @@
-import test_tabs { css, open_tab, wait }
+import test_tabs { css, open_tab, role, wait }
 import ./rules/game { Phase }
 import ./rules/players { kind_move, moves_until, teaching_move }
 import ./visitor { give, kind_first_day, open_after }
@@ -165,4 +165,19 @@ test "the keyboard can reach everything that has a tooltip" {
   phase = each(Phase.all)
   tab = open_after(moves_until(if phase == :celebrating { 5 } else { 4 }, phase, teaching_move))
   expect tab.count(css("[data-tip]")) == tab.count(css("[data-tip]:is(button, [tabindex='0'])"))
+}
+
+test "a game after starting over looks just like a first game" {
+  tab = open_after(moves_until(4, each(Phase.asking, Phase.bedtime), kind_move))
+  tab.click(role(:tab, "Lint"))
+  if tab.is_visible(role(:checkbox, "Cat")) { tab.click(role(:checkbox, "Cat")) } else { wait(21s) }
+  tab.click("Start over")
+  tab.click("Wash them")
+
+  fresh = open_tab("/", browser: "another")
+  while not fresh.is_visible("Lights out") {
+    key = if fresh.count(css(".cares button:enabled")) > 0 { "2" } else { "enter" }
+    for either in [tab, fresh] { either.press(key) }
+    expect tab.screen() == fresh.screen()
+  }
 }
