@@ -16,6 +16,13 @@ pub view Mind() {
   live generation = min(@picked, session.memories.size - 1)
   live habits = habits_from(session.memories[@generation])
 
+  // Starting over takes the younger socks away, and one that comes back is no longer picked.
+  task forget_missing_sock {
+    restart on session.memories.size
+
+    @picked = @generation
+  }
+
   <section class="patch mind" aria-label="Habits">
     <tabs.Tabs
       id="minds"
