@@ -20,6 +20,11 @@ pub fn lay_out(habits: Habits) -> Mobile {
     is_faithful(ornament.shape, ornament.path, habits, [])
   }
 
+  // No habit is left out.
+  claim every situation: Situation {
+    any ornament in result.ornaments { is_habit_for(ornament.shape, ornament.path, situation) }
+  }
+
   var mobile = Mobile {}
   _ = mobile.hang(habits, [])
   mobile
@@ -38,6 +43,10 @@ spec fn is_faithful(shape: Shape, path: [Answer], habits: Habits, above: [Answer
   }
 }
 
+spec fn is_habit_for(shape: Shape, path: [Answer], situation: Situation) -> Bool {
+  shape is :habit(_) and are_true_of(path, situation)
+}
+
 // Adds a subtree to the right of what's already there, and returns the position of its top.
 fn Mobile.hang(edit self, habits: Habits, path: [Answer]) -> Int {
   claim @ornaments.size > old @ornaments.size
@@ -47,6 +56,14 @@ fn Mobile.hang(edit self, habits: Habits, path: [Answer]) -> Int {
 
   claim every at in old @ornaments.size..@ornaments.size {
     is_faithful(@ornaments[at].shape, @ornaments[at].path, habits, path)
+  }
+
+  claim every situation: Situation {
+    if are_true_of(path, situation) {
+      any at in old @ornaments.size..@ornaments.size {
+        is_habit_for(@ornaments[at].shape, @ornaments[at].path, situation)
+      }
+    }
   }
 
   match habits {

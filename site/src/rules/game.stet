@@ -122,6 +122,14 @@ pub fn Game.play(edit self, move: Move) {
   spec ends_day = move == :sleep or (move == :go_on and old @day == 1 and old @hour == 5)
   claim @day == old @day + Int(counts and ends_day)
 
+  // Each night has three scenes, and nothing but acting one out uses it up.
+  claim @pretends_left
+    == if counts and ends_day {
+      3
+    } else {
+      old @pretends_left - Int(counts and move is :pretend(_))
+    }
+
   // The game is won just when a day ends on which three tiny caregivers met six needs each.
   spec is_judged = move == :go_on
     and old @phase == :watching
