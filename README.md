@@ -11,6 +11,19 @@ Lint. You win when the three tiny caregivers get through a day without a mistake
 
 It's written in Stet, whose pages are experimental, and has only been tried in Chromium.
 
+## Open questions for the owner
+
+- **Should your own care count toward the win?** Only the three socks' care does, so you can win on
+  a day when you met two of Argyle's six needs. The alternative is to ask for a whole green quilt.
+- **Should a moment that times out overrule what you taught?** It's an example like any other, so it
+  replaces every earlier one from that situation. The alternative is to let the examples vote, which
+  would change saved games.
+- **Should the page say when a save can't be read?** It starts again without a word, and keeps the
+  damaged text in the browser's storage. The alternative is a notice that offers that text.
+- **Do very long games matter?** Loading takes under a second on day 60, but 8 seconds on day 365,
+  since each round learns from the whole history. The alternative is to keep a running list of the
+  examples that still count.
+
 ## How to play
 
 - **A day has six moments.** In each, feed Argyle, cuddle it, play, tuck it in or do nothing (keys 1
@@ -47,9 +60,13 @@ It's also proved that:
   cat.
 - A trail for "Why?" that's begun along cited examples is finished along them, all the way to you.
 - A habit in the laid-out tree is the one that the sock uses wherever the answers above it are true,
-  and those answers are its reasons. That every habit is in the layout is only tested.
+  and those answers are its reasons. Every situation leads to one.
+- Each night has three scenes, and only acting one out uses it up.
 - While a round plays out, only the newest memories of the youngest socks are held back.
-- A replay plays each move once, in order, and *Start over* waits for a yes.
+- A replay plays each move once, in order. Catching up with another tab plays just the new ones.
+- `Save.add` adds a move just when the saved moves are the ones that the tab had seen, and never
+  removes one. Only three functions write to storage, for a move, *No hurry* and *Start over*, and
+  the last of those waits for a yes.
 - `Game.play` never panics, unless it runs out of stack or of numbers for its days.
 
 ### Where the proofs stop
@@ -57,7 +74,8 @@ It's also proved that:
 They're about calls that return. Growing a tree is proved to end, but a day's moods are drawn again
 and again until they differ, and it's only tested that this ends. A view may still panic. The
 `require` on a trail's length, and the one that a sock has a memory when the page asks what it would
-do, are checked at run time. The claim on *Start over* rests on Stet's experimental model of pages.
+do, are checked at run time. The claims on storage and *Start over* rest on Stet's experimental model
+of pages.
 
 No claim says what a view draws, or which values it passes to the rules. So these are only tested:
 
@@ -66,10 +84,20 @@ No claim says what a view draws, or which values it passes to the rules. So thes
   for each reason, and that the care label gives the rules that the scores follow.
 - That each of a tree's questions looks at the thing that it names, and which one is asked first.
   That choice is compared with a plain learner.
-- The days' events, three scenes a night, and that a family can still win after four bad days.
-- The 20-second clock, the keys, saving, and playing in two tabs. A browser can't lock its storage,
-  so if two tabs make moves within a few milliseconds, one of them may be lost.
+- The days' events, and that a family can still win after four bad days.
+- The 20-second clock and the keys.
+- That a move is saved through `Save.add`, and that catching up gives the same game as a replay.
 - That an old save still gives the same family.
+
+## Saving
+
+- All of a browser's tabs share one game. A press in a tab that's behind only brings it up to date.
+- A browser can't lock its storage. If two tabs move before it has passed on either one's save, the
+  later save wins, and both tabs then show that game.
+- The game is kept in Stet's `:unsent` area, so that it outlasts a crash. The tests can only imitate
+  one. A crash may undo a recent change to *No hurry*.
+- A save from the first release is read until the next move, and is then left as it was. That's the
+  game that a rollback would show.
 
 ## The code
 
