@@ -2,7 +2,8 @@
 
 Look after a sock called Argyle, who grows a decision tree from everything that you do. Then Argyle
 adopts Bobbin and raises it by that tree, accidents and all. Bobbin adopts Tuft, and Tuft adopts
-Lint. You win when the three tiny caregivers get through a day without a mistake.
+Lint. You win when the three tiny caregivers get through a day without a mistake. Your own care
+doesn't count toward that.
 
     stet run --watch    # serves it at http://127.0.0.1:8080
     stet prove          # proves the claims
@@ -10,19 +11,6 @@ Lint. You win when the three tiny caregivers get through a day without a mistake
     stet release        # writes the site to site/dist
 
 It's written in Stet, whose pages are experimental, and has only been tried in Chromium.
-
-## Open questions for the owner
-
-- **Should your own care count toward the win?** Only the three socks' care does, so you can win on
-  a day when you met two of Argyle's six needs. The alternative is to ask for a whole green quilt.
-- **Should a moment that times out overrule what you taught?** It's an example like any other, so it
-  replaces every earlier one from that situation. The alternative is to let the examples vote, which
-  would change saved games.
-- **Should the page say when a save can't be read?** It starts again without a word, and keeps the
-  damaged text in the browser's storage. The alternative is a notice that offers that text.
-- **Do very long games matter?** Loading takes under a second on day 60, but 8 seconds on day 365,
-  since each round learns from the whole history. The alternative is to keep a running list of the
-  examples that still count.
 
 ## How to play
 
@@ -32,8 +20,9 @@ It's written in Stet, whose pages are experimental, and has only been tried in C
 - **Ask "Why?"** of any choice, or pick a habit in a sock's tree, to follow it back to you.
 - **From the second night, play make-believe.** Stage up to three scenes with Argyle, and each sock
   acts them out with the next. That's the quick way to reach a bad habit further down the family.
-- A new example replaces an older one from exactly the same situation. Where two explanations fit
-  equally well, a sock blames the cat. The cat never matters.
+- A new example replaces older ones from exactly the same situation. A moment that times out is an
+  example like any other, so it does that too.
+- Where two explanations fit equally well, a sock blames the cat. The cat never matters.
 
 The days are the same in every game, so you can race a friend. It can be won on day 5. The game is
 saved in your browser.
@@ -95,9 +84,16 @@ No claim says what a view draws, or which values it passes to the rules. So thes
 - A browser can't lock its storage. If two tabs move before it has passed on either one's save, the
   later save wins, and both tabs then show that game.
 - The game is kept in Stet's `:unsent` area, so that it outlasts a crash. The tests can only imitate
-  one. A crash may undo a recent change to *No hurry*.
+  one.
+- *No hurry* is remembered between visits, and shared by tabs.
 - A save from the first release is read until the next move, and is then left as it was. That's the
   game that a rollback would show.
+
+### Accepted limits
+
+- A very long game is slow to load, since each round learns from the whole history. It takes under a
+  second on day 60, and 8 seconds on day 365.
+- A crash may undo a recent change to *No hurry*.
 
 ## The code
 
