@@ -47,3 +47,39 @@ test "a tab that was left behind doesn't neglect the pet" {
   wait(1m)
   expect not left.is_disabled("Cuddle")
 }
+
+test "no hurry is remembered between visits" {
+  first = open_tab("/")
+  first.click("No hurry")
+  first.close()
+  tab = open_tab("/")
+  give(tab, ["Feed"])
+  wait(1m)
+  expect tab.is_checked("No hurry")
+  expect tab.texts(css(".prompt h2, .readiness button")) == ["Argyle is fidgeting.", "1 memory"]
+}
+
+test "no hurry stops and starts the clock of another tab" {
+  (playing, other) = (open_tab("/"), open_tab("/"))
+  give(playing, ["Feed"])
+  other.click("No hurry")
+  wait(1m)
+  expect playing.is_checked("No hurry") and playing.is_visible("1 memory")
+  other.click("No hurry")
+  wait(21s)
+  expect not playing.is_checked("No hurry") and playing.is_visible("The moment passed.")
+}
+
+test "the moment after one that passed is judged by its own care, in whichever tab that's given" {
+  (slow, other) = (open_tab("/"), open_tab("/"))
+  give(slow, ["Feed"])
+  wait(21s)
+  expect slow.is_visible("The moment passed.")
+  playing = each(other, slow)
+  playing.click("Next")
+  playing.click("Cuddle")
+  for either in [slow, other] {
+    expect either.texts(css(".clock, .prompt h2, .readiness button"))
+      == ["Day 1 · Noon", "Just right.", "3 memories"]
+  }
+}
