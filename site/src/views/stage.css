@@ -5,7 +5,7 @@
 
 .thought path { fill: #fffdf7; stroke: var(--ink); stroke-width: 2.5; stroke-linejoin: round }
 .thought text { fill: var(--ink); font-size: 16px; text-anchor: middle }
-.thought .decision { font: 700 19px var(--font-heading) }
+.thought .decision { font: 700 17px var(--font-heading) }
 
 @media (width < 40rem) {
   .thought { scale: 1.22 }
