@@ -2,7 +2,7 @@
 import ./game { Game, Move, Phase, replay }
 import ./needs { need_in }
 import ./report { muddles }
-import ./situation { Example }
+import ./situation { Care, Example }
 
 // Always gives the pet what it needs, but never plays make-believe.
 pub fn kind_move(game: Game) -> Move {
@@ -18,6 +18,12 @@ pub fn teaching_move(game: Game) -> Move {
   if game.phase != :bedtime or game.pretends_left == 0 { return kind_move(game) }
   situation = muddles(game).first() else return :sleep
   :pretend(Example { situation, care: need_in(situation).care })
+}
+
+// Presses the care buttons in turn, whatever the pet needs, and so grows a very wide tree.
+pub fn careless_move(game: Game) -> Move {
+  if game.phase != :asking { return kind_move(game) }
+  :care(Care.all[(game.day + game.hour) % 5])
 }
 
 pub fn moves_until(day: Int, phase: Phase, choose: fn(Game) -> Move) -> List<Move> {

@@ -1,5 +1,8 @@
-/* The padding leaves room for the zoom buttons. */
-.mobile { display: block; width: 100%; padding-bottom: 2.6rem; background: var(--paper); text-anchor: middle }
+/* The padding leaves room for the zoom buttons. At full zoom, a habit can be 18rem high. */
+.mobile {
+  display: block; width: 100%; min-height: max(300px, 19rem); padding-bottom: 2.6rem;
+  background: var(--paper); text-anchor: middle;
+}
 .thread { fill: none; stroke: #bfa98a; stroke-width: 2; stroke-linecap: round }
 .tag { fill: #fff; stroke: var(--ink); stroke-width: 1.5 }
 .question { fill: var(--ink); font-size: 14px; font-weight: 700 }

@@ -1,6 +1,5 @@
 import test_tabs { css, open_tab, role, wait }
-import ../rules/players { kind_move, moves_until }
-import ../rules/situation { Care }
+import ../rules/players { careless_move, kind_move, moves_until }
 import ../visitor { give, kind_first_day, open_after }
 
 with test_tabs
@@ -56,13 +55,7 @@ test "the lit habit is first the care that a sock got, and then the care that it
 }
 
 test "a tree of any size zooms in to its full size, even on a phone" {
-  careless = moves_until(each(2, 8, 20, 60), :asking, it => if it.phase == :asking {
-    :care(Care.all[(it.day + it.hour) % 5])
-  } else {
-    kind_move(it)
-  })
-
-  tab = open_after(careless)
+  tab = open_after(moves_until(each(2, 8, 20, 60), :asking, careless_move))
   tab.resize(360, 740)
   for _ in 0..8 { tab.press_in("Zoom in", "enter") }
   wait(1s)
