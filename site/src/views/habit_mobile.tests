@@ -47,3 +47,26 @@ test "tabbing through a tree that isn't zoomed doesn't move it" {
     expect tab.count(css(".charm:focus")) == 1 and placement(tab) == before
   }
 }
+
+fn zoom_in(tab: BrowserTab, times: Int) {
+  for _ in 0..times { tab.press_in("Zoom in", "enter") }
+  tab.focus(css(".zoomable-frame"))
+}
+
+fn focused_habit(tab: BrowserTab) -> BoundingBox { tab.bounding_box(css(".charm:focus")) }
+
+test "in a zoomed tree, Tab and Shift+Tab bring each habit into the frame at the same size" {
+  set_time_limit(120s)
+  tab = open_careless(20, each(1280, 390))
+  zoom_in(tab, 2)
+  size = tab.bounding_box(css(".mobile")).width.round()
+  var reached = Set<Text>()
+  for key in List.filled(33, "tab") + List.filled(32, "shift+tab") {
+    tab.press(key)
+    reached.add(tab.name_of(css(".charm:focus")))
+    expect is_inside(focused_habit(tab), frame(tab))
+    expect tab.bounding_box(css(".mobile")).width.round() == size
+  }
+
+  expect reached.size == 33
+}
