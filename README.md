@@ -18,7 +18,9 @@ It's written in Stet, whose pages are experimental, and has only been tried in C
   to 5, and Enter to go on). Waiting 20 seconds is doing nothing too, unless *No hurry* is on. That
   clock stops in a dialog or a hidden tab, and doesn't start until you've made a move.
 - **Ask "Why?"** of any choice, or pick a habit in a sock's tree, to follow it back to you.
-- A tree's frame is at least 300 pixels high, and shows the whole tree until you zoom in.
+- A tree's frame is at least 300 pixels high, and shows the whole tree until you zoom in. When
+  the keyboard reaches a habit that's out of the frame or under the zoom buttons, the tree moves to
+  show it, at the same zoom.
 - **From the second night, play make-believe.** Stage up to three scenes with Argyle, and each sock
   acts them out with the next. That's the quick way to reach a bad habit further down the family.
 - A new example replaces older ones from exactly the same situation. A moment that times out is an

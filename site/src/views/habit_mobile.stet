@@ -1,4 +1,5 @@
-import extra/zoomable { Zoomable }
+import browser
+import extra/zoomable { Zoom, Zoomable }
 import ../art/props { Prop }
 import ../cast { name_of }
 import ../inquiry
@@ -6,6 +7,7 @@ import ../mobile { Ornament, lay_out, row_height }
 import ../rules/habits { Habit, Habits, fits }
 import ../rules/situation { Situation }
 import ../words { clue, habit_text }
+import ./panning
 
 // A small tree hangs in the middle of this much space, so that it isn't blown up to fill the panel.
 const least_width = 450
@@ -20,13 +22,42 @@ const room_below = 42
 // The way that `lit` takes through the tree is picked out.
 pub view HabitMobile(generation: Int, habits: Habits, blind_spots: [Situation], lit: Situation?) {
   live mobile = lay_out(habits)
+  var zoom = Zoom.new()
+
+  // A click gives a habit the focus too, but not `:focus-visible`, so it isn't moved from under the
+  // pointer.
+  action show_focused_habit() {
+    restart if running
+
+    if @zoom.scale == 1.0 { return }
+    await next_draw()
+    habit = document.query_selector(".charm:focus-visible") else return
+    @zoom = panning.to_show(habit, @zoom) else return
+    await next_draw()
+
+    // The browser has scrolled the page to where the habit was.
+    habit.scroll_into_view(block: :nearest)
+  }
+
+  // A habit also moves when the tree is grown again, or the window changes size.
+  task follow_focused_habit {
+    restart on @mobile
+
+    loop {
+      show_focused_habit()
+      await Window.wait_for(["resize"])
+    }
+  }
 
   width = max(@mobile.width, least_width)
   height = max(@mobile.height, least_height) + room_above + room_below
 
   <Zoomable
+    class="tree"
     label="{name_of(generation)}'s decision tree"
+    zoom={edit @zoom}
     most={small_tree_zoom * F64(width) / F64(least_width)}
+    on.focusin={show_focused_habit()}
   >
     <svg
       class="mobile"

@@ -110,14 +110,18 @@ test "wherever a tree was left, the keyboard's next habit shows, and only a hidd
   }
 }
 
-test "the keyboard's habit stays in view when the window changes, or the tree grows under it" {
-  set_time_limit(120s)
-  tab = open_careless(3, 390)
-  tab.click(role(:tab, "Bobbin"))
-  zoom_in(tab, 2)
+test "the keyboard's habit stays in view when the window changes size" {
+  tab = open_careless(6, 390)
+  zoom_in(tab, 4)
   tab.press("tab")
   tab.resize(900, 800)
   expect is_in_view(tab, focused_habit(tab))
+}
+
+test "the keyboard's habit stays in view when the tree grows under it" {
+  tab = open_careless(6, 900)
+  tab.click(role(:tab, "Bobbin"))
+  zoom_in(tab, 2)
 
   // Bobbin's tree changes a beat after Argyle's, which leaves time to get back into it.
   tab.press("2")
@@ -125,6 +129,15 @@ test "the keyboard's habit stays in view when the window changes, or the tree gr
   before = tab.texts(css(".question"))
   wait(5s)
   expect tab.texts(css(".question")) != before
+  expect is_in_view(tab, focused_habit(tab))
+}
+
+test "at full zoom in the widest frame, the last habit still fits beside the zoom buttons" {
+  set_time_limit(120s)
+  tab = open_careless(20, 980)
+  zoom_in(tab, 4)
+  expect tab.is_disabled("Zoom in")
+  tab.press_in("Zoom in", "shift+tab")
   expect is_in_view(tab, focused_habit(tab))
 }
 
