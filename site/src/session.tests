@@ -5,7 +5,7 @@ import codec
 import json
 import random
 import sha256 { sha256 }
-import test_tabs { BrowserTab, css, open_blank_tab, open_tab, role, wait }
+import test_tabs { BrowserTab, TabStorageArea, css, open_blank_tab, open_tab, role, wait }
 import ./cast { Character, name_of }
 import ./mobile { lay_out }
 import ./rules/family { habits_from }
@@ -275,4 +275,67 @@ test "no key makes a move by repeating, in any phase" with test_tabs {
     tab.key_repeat(key)
     expect saved_moves(tab) == played
   }
+}
+
+const notice = "Your saved game couldn't be read. If you play on, this game takes its place."
+const cut_off = `{"moves":[{"care":"fe`
+const one_meal = `{"moves":[{"care":"feed"},"go_on"]}`
+
+// `older` is the first release's save.
+fn open_on(newer: Str?, older: Str? = none) -> BrowserTab {
+  tab = open_tab("/")
+  tab.store(:unsent, "game", newer, is_heard: false)
+  tab.store(:local, "your-pets-pet", older, is_heard: false)
+  tab.reload()
+  tab
+}
+
+fn shows_notice(tab: BrowserTab) -> Bool { tab.texts(role(:alert)).has(notice) }
+
+fn is_stored_anywhere(tab: BrowserTab, text: Str) -> Bool {
+  [TabStorageArea.unsent, :local].any(area => {
+    tab.stored_keys(area).any(key => tab.stored(area, key) == text)
+  })
+}
+
+test "a damaged save has a notice until a move replaces it, and that keeps a copy" with test_tabs {
+  tab = open_on(cut_off)
+  expect tab.texts(css("[role=alert], .clock")) == [notice, "Day 1 · Sunrise"]
+  wait(1m)
+  tab.reload()
+  expect shows_notice(tab) and tab.stored(:unsent, "game") == cut_off
+  tab.click("Feed")
+  expect not shows_notice(tab) and tab.is_visible("1 memory") and is_stored_anywhere(tab, cut_off)
+  tab.reload()
+  expect not shows_notice(tab)
+}
+
+test "starting over takes the notice from every tab, and canceling doesn't" with test_tabs {
+  tabs = [open_on(`{"moves":[{"care":"feed"},"go_on","dance"]}`), open_tab("/")]
+  for tab in tabs {
+    expect shows_notice(tab) and tab.is_visible("Day 1 · Sunrise")
+  }
+
+  tabs[0].click("Start over")
+  tabs[0].click("Cancel")
+  for tab in tabs { expect shows_notice(tab) }
+  tabs[0].click("Start over")
+  tabs[0].click("Wash them")
+  for tab in tabs { expect not shows_notice(tab) }
+}
+
+test "a first release's game has the notice only if it stands in for a damaged one" with test_tabs {
+  (newer, older) = each((cut_off, one_meal), (one_meal, cut_off))
+  tab = open_on(newer, older: older)
+  expect tab.is_visible("Day 1 · Morning") and shows_notice(tab) == (newer == cut_off)
+}
+
+test "a damaged first-release save has the notice until there's a newer save" with test_tabs {
+  expect not shows_notice(open_tab("/"))
+  tab = open_on(none, older: cut_off)
+  expect shows_notice(tab) and tab.is_visible("Day 1 · Sunrise")
+  tab.click("Feed")
+  expect not shows_notice(tab)
+  tab.reload()
+  expect not shows_notice(tab)
 }
