@@ -339,3 +339,75 @@ test "a damaged first-release save has the notice until there's a newer save" wi
   tab.reload()
   expect not shows_notice(tab)
 }
+
+// The text that the game should come from, if that can't be read.
+fn damaged_text(tab: BrowserTab) -> Text? {
+  text = tab.stored(:unsent, "game") else try tab.stored(:local, "your-pets-pet")
+  if json.try_decode<Save>(text) is none { text } else { none }
+}
+
+type Past = untouched | first_release | washed | clock_running
+type News = on_loading | heard | missed
+type Deed = waiting | caring | washing
+
+test "however a save is damaged, every tab says so until a player who was told replaces it"
+    with test_tabs {
+  set_time_limit(5m)
+  (past, area, key) = each(
+    (Past.untouched, TabStorageArea.unsent, "game"),
+    (Past.untouched, TabStorageArea.local, "your-pets-pet"),
+    (Past.first_release, TabStorageArea.unsent, "game"),
+    (Past.first_release, TabStorageArea.local, "your-pets-pet"),
+    (Past.washed, TabStorageArea.unsent, "game"),
+    (Past.clock_running, TabStorageArea.unsent, "game"),
+  )
+  tab = open_tab("/")
+  match past {
+    :untouched => {}
+    :first_release => tab.store(:local, "your-pets-pet", one_meal)
+    :washed => tab.store(:unsent, "game", `{"moves":[]}`)
+    :clock_running => give(tab, ["Feed"])
+  }
+
+  news = each(News.all)
+  tab.store(area, key, cut_off, is_heard: news == :heard)
+  if news == :on_loading { tab.reload() }
+  other = open_tab("/")
+  expect shows_notice(other) and shows_notice(tab) == (news != :missed)
+
+  deed = each(Deed.all)
+  match deed {
+    :waiting => wait(1m)
+    :caring => tab.click("Cuddle")
+    :washing => {
+      tab.click("Start over")
+      tab.click("Wash them")
+    }
+  }
+
+  if deed == :waiting or (deed == :caring and news == :missed) {
+    expect damaged_text(tab) == cut_off and shows_notice(other)
+    expect shows_notice(tab) or (deed == :waiting and news == :missed)
+  } else {
+    expect damaged_text(tab) is none and is_stored_anywhere(tab, cut_off)
+    expect saved_moves(tab).last() == if deed == :caring { Move.care(:cuddle) } else { none }
+    expect not shows_notice(tab) and tab.screen() == other.screen()
+  }
+}
+
+test "the notice stays while there's no room to replace a damaged save" with test_tabs {
+  tab = if each(true, false) { open_on(cut_off) } else { open_on(none, older: cut_off) }
+  tab.set_storage_full(true)
+  if each(true, false) {
+    tab.click("Start over")
+    tab.click("Wash them")
+  } else {
+    give(tab, ["Feed"])
+  }
+
+  tab.set_storage_full(false)
+  wait(1m)
+  expect shows_notice(tab) and damaged_text(tab) == cut_off
+  tab.click("Play")
+  expect not shows_notice(tab) and damaged_text(tab) is none and is_stored_anywhere(tab, cut_off)
+}
