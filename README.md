@@ -16,7 +16,8 @@ It's written in Stet, whose pages are experimental, and has only been tried in C
 
 - **A day has six moments.** In each, feed Argyle, cuddle it, play, tuck it in or do nothing (keys 1
   to 5, and Enter to go on). Waiting 20 seconds is doing nothing too, unless *No hurry* is on. That
-  clock stops in a dialog or a hidden tab, and doesn't start until you've made a move.
+  clock stops in a dialog, in a hidden tab or over a damaged save, and doesn't start until you've
+  made a move.
 - **Ask "Why?"** of any choice, or pick a habit in a sock's tree, to follow it back to you.
 - A tree's frame is at least 300 pixels high, and shows the whole tree until you zoom in. When
   the keyboard reaches a habit that's out of the frame or under the zoom buttons, the tree moves to
@@ -80,6 +81,9 @@ No claim says what a view draws, or which values it passes to the rules. So thes
 - The 20-second clock and the keys.
 - That a move is saved through `Save.add`, and that catching up gives the same game as a replay.
 - That an old save still gives the same family.
+- That a damaged save gets its notice, and that only your own move or *Start over* replaces it.
+- That the habit which the keyboard has reached is in view.
+- That *No hurry* lasts, and that only a moment which timed out is said to have passed.
 
 ## Saving
 
@@ -91,6 +95,13 @@ No claim says what a view draws, or which values it passes to the rules. So thes
 - *No hurry* is remembered between visits, and shared by tabs.
 - A save from the first release is read until the next move, and is then left as it was. That's the
   game that a rollback would show.
+- If the save can't be read, every tab says so above the stage, until your own move or *Start over*
+  has replaced it. The first release's save counts only while there's no newer one.
+- Under that notice is the game that the tab already had open, or else the first release's, or else a
+  new one. In a tab that hadn't heard of the damage, the first move only brings up the notice.
+- A damaged save is never repaired. When it's replaced, its text is copied to the key `game.unread`,
+  and the first release's stays where it is. Text that still reads as a game, such as `{}`, opens as
+  that game, with no notice.
 
 ### Accepted limits
 

@@ -25,6 +25,11 @@ view Page() {
     <Masthead/>
     <main>
       <div class="column">
+        if session.is_save_damaged {
+          <div class="alert warning" role="alert">
+            "Your saved game couldn't be read. If you play on, this game takes its place."
+          </div>
+        }
         <section class="patch playroom" aria-label="The laundry room">
           <p class="clock">"Day {session.current.day} · {time_of_day()}"</p>
           <Stage/>

@@ -26,6 +26,13 @@ fn Save.add(edit self, move: Move, seen: [Move]) -> Bool {
 live first_release = storage.slot("your-pets-pet", Save {}, on.outside_change: load())
 live saved = storage.slot("game", @first_release.value, area: :unsent, on.outside_change: load())
 
+// The slot can't tell us this, since it also holds a game that there was no room to save.
+var has_newer_save = saved_text() is not none
+
+// Whether the game that's on show stands in for a save that can't be read.
+pub live is_save_damaged =
+  @saved.is_unreadable or (@first_release.is_unreadable and not @has_newer_save)
+
 var moves: List<Move> = @saved.value.moves
 pub var current: Game = replay(@saved.value.moves)
 
@@ -65,7 +72,8 @@ fn without_last_turns(played: Game, count: Int) -> List<List<Memory>> {
 pub fn play(move: Move, is_too_slow: Bool = false) {
   if not @current.allows(move) { return }
   if not record(move) {
-    // The move was meant for a moment that's over, so it mustn't teach anything about this one.
+    // This tab was behind, so the move may be meant for a moment that's over, and mustn't teach
+    // anything about this one.
     load()
     return
   }
@@ -79,14 +87,35 @@ pub fn play(move: Move, is_too_slow: Bool = false) {
 }
 
 fn record(move: Move) -> Bool {
-  seen = copy @moves
-  @saved.change(it => it.add(move, seen))
+  (seen, was_told) = (copy @moves, @is_save_damaged)
+  read_saves_again()
+  if @is_save_damaged and not was_told { return false }
+
+  is_added = @saved.change(it => it.add(move, seen))
+  @has_newer_save = saved_text() is not none
+  is_added
 }
+
+// A tab that was frozen may not have heard that a save was damaged.
+fn read_saves_again() {
+  @first_release.read_again()
+  @saved.read_again()
+}
+
+fn saved_text() -> Text? { Storage.get(:unsent, "game") }
 
 pub fn let_moment_pass() { play(:care(:nothing), is_too_slow: true) }
 
 pub fn start_over() {
   @saved.set(Save {})
+
+  // A slot doesn't write a value that it already has, so it leaves damaged text in place if an
+  // empty game was standing in for that. This does what the slot does for any other save.
+  if saved_text() is some(text) and json.try_decode<Save>(text) is none {
+    _ = Storage.set(:unsent, "game.unread", text)
+    _ = Storage.set(:unsent, "game", json.encode(Save {}))
+  }
+
   restore([])
 }
 
@@ -96,6 +125,7 @@ fn restore(moves: [Move]) {
   skip_ahead()
   @is_player_here = false
   @was_too_slow = false
+  @has_newer_save = saved_text() is not none
   catch_up(edit @current, @moves, moves)
   @moves = moves
 }

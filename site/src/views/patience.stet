@@ -9,7 +9,9 @@ live waits_forever = storage.slot("waits-forever", false)
 // A length of yarn, which unravels. It starts afresh each time that it's drawn.
 pub view Patience(is_paused: Bool) {
   var seconds_left = patience_seconds
-  live is_limited = session.is_player_here and not @waits_forever.value
+
+  // Only the player's own move may replace a damaged save, so the clock waits for that.
+  live is_limited = session.is_player_here and not @waits_forever.value and not session.is_save_damaged
 
   task unravel {
     run while @is_limited and not is_paused
