@@ -25,16 +25,25 @@ pub fn to_show(part: browser.Element, take current: Zoom) -> Zoom? {
   }
 
   var moved = current
-  moved.follow(motion, Extent(frame.width, frame.width), Extent(frame.height, frame.height), moved.scale)
+  moved.follow(
+    motion,
+    Extent(frame.width, frame.width),
+    Extent(frame.height, frame.height),
+    moved.scale,
+  )
   moved
 }
 
 fn is_inside(inner: DOMRect, outer: DOMRect) -> Bool {
-  outer.left <= inner.left and inner.right <= outer.right
-    and outer.top <= inner.top and inner.bottom <= outer.bottom
+  outer.left <= inner.left
+    and inner.right <= outer.right
+    and outer.top <= inner.top
+    and inner.bottom <= outer.bottom
 }
 
 fn overlaps(one: DOMRect, other: DOMRect) -> Bool {
-  one.left < other.right and other.left < one.right
-    and one.top < other.bottom and other.top < one.bottom
+  one.left < other.right
+    and other.left < one.right
+    and one.top < other.bottom
+    and other.top < one.bottom
 }

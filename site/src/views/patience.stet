@@ -11,7 +11,8 @@ pub view Patience(is_paused: Bool) {
   var seconds_left = patience_seconds
 
   // Only the player's own move may replace a damaged save, so the clock waits for that.
-  live is_limited = session.is_player_here and not @waits_forever.value and not session.is_save_damaged
+  live is_limited =
+    session.is_player_here and not @waits_forever.value and not session.is_save_damaged
 
   task unravel {
     run while @is_limited and not is_paused
