@@ -16,20 +16,48 @@ It's written in Stet, whose pages are experimental, and has only been tried in C
 
 - **A day has six moments.** In each, feed Argyle, cuddle it, play, tuck it in or do nothing (keys 1
   to 5, and Enter to go on). Waiting 20 seconds is doing nothing too, unless *No hurry* is on. That
-  clock stops in a dialog, in a hidden tab or over a damaged save, and doesn't start until you've
-  made a move.
+  clock stops in a dialog, in a rescue, in a hidden tab or over a damaged save, and doesn't start
+  until you've made a move.
 - **Ask "Why?"** of any choice, or pick a habit in a sock's tree, to follow it back to you.
 - A tree's frame is at least 300 pixels high, and shows the whole tree until you zoom in. When
   the keyboard reaches a habit that's out of the frame or under the zoom buttons, the tree moves to
   show it, at the same zoom.
 - **From the second night, play make-believe.** Stage up to three scenes with Argyle, and each sock
   acts them out with the next. That's the quick way to reach a bad habit further down the family.
+- **"Stage it"** is beside each example in a sock's memories and in "Why?", whenever you can set a
+  scene. It closes the dialogs and sets that example's situation. You still choose the care.
 - A new example replaces older ones from exactly the same situation. A moment that times out is an
   example like any other, so it does that too.
 - Where two explanations fit equally well, a sock blames the cat. The cat never matters.
+- On a phone, or any window with room for just one column, the trees come straight after the stage's
+  controls.
 
 The days are the same in every game, so you can race a friend. It can be won on day 5. The game is
 saved in your browser.
+
+### Rescues
+
+*Rescues*, in the masthead and on the win's message, lists five families that a sitter has muddled.
+The sitter raised each through the usual days, gave the right care except for one habit, and never
+played make-believe. Par is the fewest scenes that can put a family right.
+
+- You take over at the last day's bedtime, with as many scenes as you like. There's no clock, no
+  *Lights out* and no suggested scene, so each scene starts as plain "Crying".
+- It's done with the first scene after which Argyle, Bobbin and Tuft each get all 64 situations
+  right. Lint doesn't count. Once that scene has played out you're told the sitter's habit, and the
+  family takes no more scenes.
+- Every scene counts, even a wrong or repeated one. Your best is the fewest that you've finished in,
+  and the list marks one that makes par.
+- *Try again* puts the family back as the sitter left it, without asking, and keeps your best. *Back
+  to my socks* leaves at any time. *Start over* and *No hurry* aren't offered in a rescue.
+
+These must always hold:
+
+- Nothing that you do in a rescue changes your own game or another rescue, and nothing in your own
+  game changes a rescue.
+- A best is a number of scenes in which you really got all three to 64, and never gets worse.
+- A rescued family learns by the same rules as yours, and every choice leads back to whoever really
+  set the example. The sitter's care is the sitter's wherever it's named or drawn.
 
 ## Its rules, and what's proved
 
@@ -95,13 +123,24 @@ No claim says what a view draws, or which values it passes to the rules. So thes
 - *No hurry* is remembered between visits, and shared by tabs.
 - A save from the first release is read until the next move, and is then left as it was. That's the
   game that a rollback would show.
-- If the save can't be read, every tab says so above the stage, until your own move or *Start over*
-  has replaced it. The first release's save counts only while there's no newer one.
+- If the game's save can't be read, every tab that shows the game says so above the stage, until
+  your own move or *Start over* has replaced it. The first release's save counts only while there's
+  no newer one.
 - Under that notice is the game that the tab already had open, or else the first release's, or else a
   new one. In a tab that hadn't heard of the damage, the first move only brings up the notice.
 - A damaged save is never repaired. When it's replaced, its text is copied to the key `game.unread`,
   and the first release's stays where it is. Text that still reads as a game, such as `{}`, opens as
   that game, with no notice.
+
+The rescues have a save of their own, so damage to one kind never costs you the other, and *Start
+over* washes only your own game.
+
+- Tabs share each rescue's scenes and best as they share the game. A scene or *Try again* in a tab
+  that's behind on that rescue only brings it up to date. Each tab presses *Next* for itself.
+- Each tab has its own rescue, list or game open, and a reload returns to that.
+- If the saved rescues can't be read, they start afresh in every tab, even one that had them open.
+  The list and each rescue say so until your next scene replaces the save, whose text is then copied
+  to `rescues.unread`. In a tab that hadn't heard, the first press only brings up the notice.
 
 ### Accepted limits
 
