@@ -89,6 +89,26 @@ pub fn Family.tend(edit self, occasion: Occasion, situations: [Situation], care:
   }
 }
 
+// The player acts out a scene with the eldest, and then each sock acts it out with the next.
+pub fn Family.act_out(edit self, day: Int, scene: Example) {
+  claim is_round(
+    old @memories,
+    @memories,
+    Occasion { day, hour: none },
+    List.filled(@memories.size, scene.situation),
+    scene.care,
+  )
+  claim every own in @memories { own.last()?.example == scene }
+
+  situations = List.filled(@size(), scene.situation)
+  @tend(Occasion { day, hour: none }, situations, scene.care)
+  prove every generation in 0..@memories.size {
+    @memories[generation].last()?.example == scene
+  } by {
+    a_shared_scene_is_handed_down(self, scene, generation)
+  }
+}
+
 // Every sock keeps what it remembered and gains one memory, even when nothing is done for it. Each
 // caregiver goes by all that it has received, including what it was given just now.
 pub spec fn is_round(

@@ -1,9 +1,7 @@
 // The course of a game. A game is nothing more than the moves that the player has made.
 import json { Json }
 import ./days { day_of, hours_in_day }
-import ./family {
-  Family, Memory, Occasion, a_shared_scene_is_handed_down, forgets_nothing, is_round,
-}
+import ./family { Family, Memory, Occasion, forgets_nothing, is_round }
 import ./scores { is_up_to, needs_met, was_let_down }
 import ./situation { Care, Example, Situation }
 
@@ -179,19 +177,11 @@ fn Game.give(edit self, care: Care) {
   @phase = :watching
 }
 
-// The player acts out a scene with the eldest, and then each sock acts it out with the next.
 fn Game.pretend(edit self, example: Example) {
   proved require @phase == :bedtime and @pretends_left > 0
   claim every own in @family.memories { own.last()?.example == example }
 
-  situations = List.filled(@family.size(), example.situation)
-  @family.tend(Occasion { day: @day, hour: none }, situations, example.care)
-  prove every generation in 0..@family.memories.size {
-    @family.memories[generation].last()?.example == example
-  } by {
-    a_shared_scene_is_handed_down(@family, example, generation)
-  }
-
+  @family.act_out(@day, example)
   @pretends_left -= 1
   @phase = :pretending
 }
