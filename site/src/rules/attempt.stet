@@ -33,9 +33,17 @@ pub fn attempt_of(rescue: Rescue, scenes: [Example]) -> Attempt {
   attempt
 }
 
-fn is_put_right(family: Family) -> Bool {
-  family.memories[..caregivers].all(own => score(examples_in(own)) == all_situations.size)
+// Whether these scenes get all three to 64. Every sock remembers a scene just as it was staged, so
+// this doesn't have to act them out.
+pub fn puts_right(rescue: Rescue, scenes: [Example]) -> Bool {
+  left_by_sitter(rescue).memories[..caregivers].all(own => is_faultless(examples_in(own) + scenes))
 }
+
+fn is_put_right(family: Family) -> Bool {
+  family.memories[..caregivers].all(own => is_faultless(examples_in(own)))
+}
+
+fn is_faultless(history: [Example]) -> Bool { score(history) == all_situations.size }
 
 // How many of the 64 situations a sock with this history would get right.
 pub fn score(history: [Example]) -> Int { all_situations.size - blind_spots(learn(history)).size }
