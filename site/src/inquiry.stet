@@ -1,7 +1,7 @@
 // What the player is looking into: a sock's diary, the reason for a habit, or both.
 import ./rules/family { Memory }
 import ./rules/habits { Answer, Habit }
-import ./session
+import ./showing
 
 // This is about a habit of the sock in `generation`, and perhaps about one `deed` that came of it.
 // It keeps its own copy of the memories, since another tab may start the game over meanwhile.
@@ -18,7 +18,7 @@ pub var diary_generation: Int? = none
 pub live is_open = @current is not none or @diary_generation is not none
 
 pub fn ask_about_habit(generation: Int, habit: Habit, reasons: [Answer], deed: Memory? = none) {
-  @current = Inquiry { memories: session.memories, generation, habit, reasons, deed }
+  @current = Inquiry { memories: showing.memories, generation, habit, reasons, deed }
 }
 
 // The generation is that of the sock who has this memory.

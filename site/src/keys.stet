@@ -3,6 +3,7 @@ import widgets/shortcuts
 import ./make_believe
 import ./rules/situation { Care }
 import ./session
+import ./showing
 import ./words { care_title }
 
 var listener = shortcuts.Listener()
@@ -24,9 +25,5 @@ pub fn press(event: KeyEvent) {
   })
 
   care = @listener.press(event, commands) else return
-  if session.current.phase == :bedtime {
-    make_believe.act_out(care)
-  } else {
-    session.play(:care(care))
-  }
+  if showing.phase == :bedtime { make_believe.act_out(care) } else { session.play(:care(care)) }
 }

@@ -1,10 +1,8 @@
-// The game that's being played, and how much of its latest round has been shown so far.
+// The player's own game, and its save.
 import json { Json }
 import storage
-import ./rules/family { Memory }
 import ./rules/game { Game, Move, catch_up, replay }
-
-const beat = 1.1s
+import ./showing
 
 // Only the player's moves are saved. Every memory and habit is worked out again from those.
 data Save { moves: List<Move> = [] }
@@ -42,33 +40,6 @@ pub var is_player_here = false
 // Whether the latest move was made by waiting too long.
 pub var was_too_slow = false
 
-// A round is settled all at once, and then shown one sock at a time.
-var turns_hidden = 0
-
-// Each sock's memories, without one that the stage hasn't got to yet.
-pub live memories: List<List<Memory>> = without_last_turns(@current, @turns_hidden)
-
-// The care that's on the stage, eldest first.
-pub live round: List<Memory> = if @current.phase is :watching | :pretending {
-  @memories[..@memories.size - @turns_hidden].map(own => own[own.size - 1])
-} else {
-  []
-}
-
-pub live is_playing_out = @turns_hidden > 0
-
-fn without_last_turns(played: Game, count: Int) -> List<List<Memory>> {
-  claim result.size == played.family.memories.size
-  claim every generation, own in played.family.memories {
-    result[generation]
-      == if generation < result.size - count { own } else { own[..max(own.size - 1, 0)] }
-  }
-
-  var shown = copy played.family.memories
-  for generation in shown.size - count..shown.size { _ = shown[generation].pop() }
-  shown
-}
-
 pub fn play(move: Move, is_too_slow: Bool = false) {
   if not @current.allows(move) { return }
   if not record(move) {
@@ -78,12 +49,12 @@ pub fn play(move: Move, is_too_slow: Bool = false) {
     return
   }
 
-  skip_ahead()
+  showing.skip_ahead()
   @is_player_here = true
   @was_too_slow = is_too_slow
   @current.play(move)
   @moves.push(move)
-  if move is :care(_) | :pretend(_) { play_out() }
+  if move is :care(_) | :pretend(_) { showing.play_out() }
 }
 
 fn record(move: Move) -> Bool {
@@ -122,25 +93,10 @@ pub fn start_over() {
 fn load() { restore(@saved.value.moves) }
 
 fn restore(moves: [Move]) {
-  skip_ahead()
+  showing.skip_ahead()
   @is_player_here = false
   @was_too_slow = false
   @has_newer_save = saved_text() is not none
   catch_up(edit @current, @moves, moves)
   @moves = moves
-}
-
-pub fn skip_ahead() {
-  play_out.stop()
-  @turns_hidden = 0
-}
-
-action play_out() {
-  restart if running
-
-  @turns_hidden = @current.family.size() - 1
-  while @turns_hidden > 0 {
-    await sleep(beat)
-    @turns_hidden -= 1
-  }
 }

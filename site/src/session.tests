@@ -8,7 +8,7 @@ import sha256 { sha256 }
 import test_tabs { BrowserTab, TabStorageArea, css, open_blank_tab, open_tab, role, wait }
 import ./cast { Character, name_of }
 import ./mobile { lay_out }
-import ./rules/family { habits_from }
+import ./rules/family { Memory, habits_from }
 import ./rules/game { Phase }
 import ./rules/players { kind_move, moves_until, teaching_move }
 import ./rules/situation { Care, Question, Situation }

@@ -1,7 +1,7 @@
 // Like any sock, these come with a care label. It fills in as the player finds out what they need.
 import ../art/props { PropIcon }
 import ../rules/needs { Need, need_in }
-import ../session
+import ../showing
 import ../words { care_title }
 
 table signs(need: Need) -> Str {
@@ -15,7 +15,7 @@ table signs(need: Need) -> Str {
 }
 
 pub view CareLabel() {
-  live seen = Set.of(session.memories.flat_map(own => own.map(it => need_in(it.example.situation))))
+  live seen = Set.of(showing.memories.flat_map(own => own.map(it => need_in(it.example.situation))))
 
   <section class="patch care-label" aria-label="Care label">
     <h2>"Care label " <small>"100% sock. Faded in the wash, so it fills in as you go."</small></h2>

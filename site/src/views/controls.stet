@@ -8,6 +8,7 @@ import ../rules/family { Memory }
 import ../rules/needs { is_met }
 import ../rules/situation { Care }
 import ../session
+import ../showing
 import ../words { care_title, mood_text, outcome_text, room_text }
 import ./bedtime { Bedtime }
 import ./milestones { Adoption, Celebration }
@@ -15,7 +16,7 @@ import ./patience { Patience }
 
 pub view Controls(is_paused: Bool) {
   <div class="controls" tabindex="-1">
-    match session.current.phase {
+    match showing.phase {
       :asking | :watching | :pretending => <Caring/>
       :adopting => <Adoption/>
       :bedtime => <Bedtime/>
@@ -26,7 +27,7 @@ pub view Controls(is_paused: Bool) {
 }
 
 view Caring() {
-  if session.round.first() is some(yours) {
+  if showing.round.first() is some(yours) {
     <Prompt title={verdict(yours)} detail="Argyle will remember that.">
       <GoOn label="Next"/>
     </Prompt>
@@ -37,8 +38,8 @@ view Caring() {
       detail="{room_text(situation)} What do you do?"
     />
   }
-  <CareButtons chosen={session.round.first()?.example.care} on.choose={session.play(:care(value))}/>
-  <Outcomes round={session.round}/>
+  <CareButtons chosen={showing.round.first()?.example.care} on.choose={session.play(:care(value))}/>
+  <Outcomes round={showing.round}/>
 }
 
 fn verdict(yours: Memory) -> Str {
@@ -58,9 +59,9 @@ pub view GoOn(label: Str) {
   <button
     class="primary"
     autofocus
-    on.click={if session.is_playing_out { session.skip_ahead() } else { session.play(:go_on) }}
+    on.click={if showing.is_playing_out { showing.skip_ahead() } else { session.play(:go_on) }}
   >
-    if session.is_playing_out { "Skip" } else { "{label}" }
+    if showing.is_playing_out { "Skip" } else { "{label}" }
     <Icon name={icons.arrow_right}/>
   </button>
 }

@@ -8,7 +8,7 @@ import ../rules/family { Memory, examples_in }
 import ../rules/learning { last_words }
 import ../rules/needs { is_met }
 import ../rules/situation { Care }
-import ../session
+import ../showing
 import ../words { deed_text, occasion_text, situation_text }
 import ./popup { Popup }
 
@@ -17,7 +17,7 @@ Entry is fields.Fields
 
 pub view Diary(generation: Int) {
   // The sock may be gone, if another tab has started over.
-  live memories: List<Memory> = session.memories.get(generation) else []
+  live memories: List<Memory> = showing.memories.get(generation) else []
   live columns = [
     data_table.column("number", "No."),
     data_table.column("occasion", "When", sortable: false),

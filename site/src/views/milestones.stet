@@ -5,6 +5,7 @@ import ../inquiry
 import ../rules/family { choose }
 import ../rules/report { Quirk, last_quirk }
 import ../session
+import ../showing
 import ../words { care_title, situation_text }
 import ./controls { GoOn, Prompt }
 
@@ -15,7 +16,7 @@ table arrival(generation: Int) -> Str {
 }
 
 pub view Adoption() {
-  youngest = session.memories.size - 1
+  youngest = showing.memories.size - 1
 
   <Prompt
     title="{name_of(youngest - 1)} has adopted {name_of(youngest)}!"
@@ -25,8 +26,8 @@ pub view Adoption() {
 }
 
 pub view Celebration() {
-  yours = session.memories[0].size
-  theirs = session.memories[1..].sum(own => own.size)
+  yours = showing.memories[0].size
+  theirs = showing.memories[1..].sum(own => own.size)
 
   <Prompt
     title="Three generations got through the day!"
@@ -41,7 +42,7 @@ pub view Celebration() {
 }
 
 view Heirloom(quirk: Quirk) {
-  live choice = choose(session.memories[quirk.generation], quirk.situation)
+  live choice = choose(showing.memories[quirk.generation], quirk.situation)
 
   <p class="heirloom">
     <span>

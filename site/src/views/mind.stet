@@ -8,17 +8,17 @@ import ../rules/family { habits_from }
 import ../rules/habits { Habits }
 import ../rules/report { blind_spots }
 import ../rules/situation { Situation, all_situations }
-import ../session
+import ../showing
 import ./habit_mobile { HabitMobile }
 
 pub view Mind() {
   var picked = 0
-  live generation = min(@picked, session.memories.size - 1)
-  live habits = habits_from(session.memories[@generation])
+  live generation = min(@picked, showing.memories.size - 1)
+  live habits = habits_from(showing.memories[@generation])
 
   // Starting over takes the younger socks away, and one that comes back is no longer picked.
   task forget_missing_sock {
-    restart on session.memories.size
+    restart on showing.memories.size
 
     @picked = @generation
   }
@@ -27,7 +27,7 @@ pub view Mind() {
     <tabs.Tabs
       id="minds"
       aria-label="Whose habits"
-      items={List.filled_by(session.memories.size, it => Int(it))}
+      items={List.filled_by(showing.memories.size, it => Int(it))}
       selected={@generation}
       on.select={@picked = value}
     >
@@ -57,7 +57,7 @@ view Learned(generation: Int, habits: Habits) {
       " situations right."
     </span>
     <button class="small" on.click={inquiry.open_diary(generation)}>
-      {session.memories[generation].size.with_noun("memory", "memories")}
+      {showing.memories[generation].size.with_noun("memory", "memories")}
     </button>
   </div>
   <HabitMobile
@@ -71,7 +71,7 @@ view Learned(generation: Int, habits: Habits) {
 
 // By day, that's the situation in which a sock has just given care, or else has just had some.
 fn on_its_mind(generation: Int) -> Situation? {
-  if session.current.phase == :bedtime { return make_believe.scene }
-  if session.round.get(generation + 1) is some(given) { return given.example.situation }
-  session.round.get(generation)?.example.situation
+  if showing.phase == :bedtime { return make_believe.scene }
+  if showing.round.get(generation + 1) is some(given) { return given.example.situation }
+  showing.round.get(generation)?.example.situation
 }

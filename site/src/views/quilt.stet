@@ -9,6 +9,7 @@ import ../rules/game { full_family }
 import ../rules/needs { is_met }
 import ../rules/scores { daytime, needs_met }
 import ../session
+import ../showing
 import ../words { hour_names, outcome_text }
 
 pub view Quilt() {
@@ -16,7 +17,7 @@ pub view Quilt() {
     <h2>"Today's quilt"</h2>
     <p class="goal">{goal()}</p>
     <ul>
-      for generation, memories in session.memories key generation {
+      for generation, memories in showing.memories key generation {
         <QuiltRow generation={generation} memories={memories}/>
       }
     </ul>
@@ -28,7 +29,7 @@ fn goal() -> Text {
     return "They first got through a whole day on day {day}."
   }
 
-  size = session.memories.size
+  size = showing.memories.size
   if size == 1 { return "Six moments, and one sock. How hard can it be?" }
   if size < full_family {
     return "Raise three tiny caregivers who can get through a whole day."

@@ -7,23 +7,24 @@ import ../make_believe
 import ../rules/family { Choice, Memory, choose }
 import ../rules/situation { Situation }
 import ../session
+import ../showing
 import ../words { care_title, main_reason, room_text }
 
 // Where each generation stands in a full family. A smaller family moves over, toward the middle.
 const spots = [215, 425, 590, 720]
 const shift_for_each_missing = 55
 
-live situations: List<Situation> = match session.current.phase {
-  :bedtime => List.filled(session.memories.size, make_believe.scene)
-  :pretending => List.filled(session.memories.size, session.round[0].example.situation)
+live situations: List<Situation> = match showing.phase {
+  :bedtime => List.filled(showing.memories.size, make_believe.scene)
+  :pretending => List.filled(showing.memories.size, showing.round[0].example.situation)
   else => session.current.situations()
 }
 
 // While a scene is being set, the caregivers say what they'd do in it.
-live thoughts: List<Choice> = if session.current.phase == :bedtime {
+live thoughts: List<Choice> = if showing.phase == :bedtime {
   session.current.caregivers().map(own => choose(own, make_believe.scene))
 } else {
-  session.round.filter_map(memory => memory.choice)
+  showing.round.filter_map(memory => memory.choice)
 }
 
 pub view Stage() {
@@ -37,19 +38,19 @@ pub view Stage() {
   >
     <Room situation={@situations[0]}>
       <g class="family" style.translate="{shift}px 350px">
-        <g class="hand" class.is-giving={is_busy(session.round.first())}><Mitten/></g>
+        <g class="hand" class.is-giving={is_busy(showing.round.first())}><Mitten/></g>
         for generation, situation in @situations key generation {
           <g transform="translate({spots[generation]} 0)">
             <Member
               generation={generation}
               situation={situation}
-              received={session.round.get(generation)}
-              given={session.round.get(generation + 1)}
+              received={showing.round.get(generation)}
+              given={showing.round.get(generation + 1)}
             />
           </g>
         }
       </g>
-      if session.current.phase == :celebrating { <Confetti/> }
+      if showing.phase == :celebrating { <Confetti/> }
     </Room>
   </svg>
 }
@@ -60,7 +61,7 @@ fn is_busy(given: read Memory?) -> Bool {
 
 view Member(generation: Int, situation: Situation, received: read Memory?, given: read Memory?) {
   who = character(generation)
-  is_party = session.current.phase is :adopting | :celebrating
+  is_party = showing.phase is :adopting | :celebrating
   mood = received.map(memory => face_after(memory.example)) else face_for(situation.signal)
 
   <g transform="scale({who.scale})">
