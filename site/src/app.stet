@@ -4,6 +4,7 @@ import widgets/tooltips
 import ./art/sock { SockDefinitions }
 import ./inquiry
 import ./keys
+import ./rescuing
 import ./session
 import ./views/care_label { CareLabel }
 import ./views/controls { Controls }
@@ -11,12 +12,21 @@ import ./views/diary { Diary }
 import ./views/mind { Mind }
 import ./views/patience { PatienceSwitch }
 import ./views/quilt { Quilt }
+import ./views/rescue { Scoreboard }
+import ./views/rescue_list { RescueList }
 import ./views/stage { Stage }
 import ./views/why { Why }
 import ./words { hour_names }
 
-// A saved game is only ever added to, unless the player agrees to start over.
-claim never uses Storage.set except [session.record, session.start_over, patience.set_waits_forever]
+// A saved game is only ever added to, unless the player agrees to start over. The rescues have
+// a save of their own.
+claim never uses Storage.set except [
+  session.record,
+  session.start_over,
+  patience.set_waits_forever,
+  rescuing.record,
+]
+
 claim before session.start_over() { dialog.confirm returned true }
 
 view Page() {
@@ -25,25 +35,28 @@ view Page() {
     <Masthead/>
     <main>
       <div class="column">
-        if session.is_save_damaged {
+        if session.is_save_damaged and not rescuing.is_open {
           <div class="alert warning" role="alert">
             "Your saved game couldn't be read. If you play on, this game takes its place."
           </div>
         }
         <section class="patch playroom" aria-label="The laundry room">
-          <p class="clock">"Day {session.current.day} · {time_of_day()}"</p>
+          <p class="clock">{caption()}</p>
           <Stage/>
-          <Controls is_paused={ask_to_start_over.running or inquiry.is_open}/>
+          <Controls
+            is_paused={ask_to_start_over.running or inquiry.is_open or rescuing.is_listing}
+          />
         </section>
         <CareLabel/>
       </div>
       <div class="column">
-        <Quilt/>
-        <Mind/>
+        if rescuing.current is some(attempt) { <Scoreboard attempt={attempt}/> } else { <Quilt/> }
+        <Mind key={rescuing.rescue?.name else "own"}/>
       </div>
     </main>
     if inquiry.diary_generation is some(generation) { <Diary generation={generation}/> }
     if inquiry.current is some(asked) { <Why asked={asked}/> }
+    if rescuing.is_listing { <RescueList/> }
     <tooltips.Tooltips/>
     <dialog.ConfirmDialog/>
   </div>
@@ -56,12 +69,26 @@ view Masthead() {
       <p>"Look after a sock. It's taking notes."</p>
     </hgroup>
     <div class="row">
-      <PatienceSwitch/>
-      <button class="ghost small" on.click={ask_to_start_over()}>
-        <Icon name={icons.rotate_ccw}/>"Start over"
+      if not rescuing.is_open { <PatienceSwitch/> }
+      <button class="ghost small" on.click={rescuing.open_list()}>
+        <Icon name={icons.life_buoy}/>"Rescues"
       </button>
+      if rescuing.is_open {
+        <button class="ghost small" on.click={rescuing.open(none)}>
+          <Icon name={icons.arrow_left}/>"Back to my socks"
+        </button>
+      } else {
+        <button class="ghost small" on.click={ask_to_start_over()}>
+          <Icon name={icons.rotate_ccw}/>"Start over"
+        </button>
+      }
     </div>
   </header>
+}
+
+fn caption() -> Text {
+  if rescuing.rescue is some(rescue) { return "Rescue · {rescue.title}" }
+  "Day {session.current.day} · {time_of_day()}"
 }
 
 fn time_of_day() -> Text {

@@ -1,6 +1,7 @@
 // The player's own game, and its save.
 import json { Json }
 import storage
+import ./rescuing
 import ./rules/game { Game, Move, catch_up, replay }
 import ./showing
 
@@ -41,7 +42,7 @@ pub var is_player_here = false
 pub var was_too_slow = false
 
 pub fn play(move: Move, is_too_slow: Bool = false) {
-  if not @current.allows(move) { return }
+  if rescuing.is_open or not @current.allows(move) { return }
   if not record(move) {
     // This tab was behind, so the move may be meant for a moment that's over, and mustn't teach
     // anything about this one.
@@ -93,7 +94,7 @@ pub fn start_over() {
 fn load() { restore(@saved.value.moves) }
 
 fn restore(moves: [Move]) {
-  showing.skip_ahead()
+  if not rescuing.is_open { showing.skip_ahead() }
   @is_player_here = false
   @was_too_slow = false
   @has_newer_save = saved_text() is not none

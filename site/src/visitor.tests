@@ -1,7 +1,9 @@
 // Steps that the page tests share.
 import json
-import test_tabs { BrowserTab, open_tab }
+import test_tabs { BrowserTab, css, open_tab, role }
 import ./rules/game { Move }
+import ./rules/situation { Example, Situation }
+import ./words { care_title }
 
 pub const kind_first_day: List<Text> = ["Feed", "Play", "Cuddle", "Do nothing", "Feed", "Tuck in"]
 
@@ -21,3 +23,43 @@ pub fn open_after(moves: List<Move>) -> BrowserTab {
   tab.reload()
   tab
 }
+
+pub fn open_list(tab: BrowserTab) { tab.click(css(".masthead button", text: "Rescues")) }
+
+pub fn open_rescue(tab: BrowserTab, title: Str) {
+  open_list(tab)
+  tab.click(role(:button, title))
+}
+
+// What the list says of each best, from top to bottom.
+pub fn bests(tab: BrowserTab) -> List<Text> {
+  open_list(tab)
+  listed = tab.texts(css("td:last-child"))
+  tab.click("Close")
+  listed
+}
+
+pub fn set_scene(tab: BrowserTab, scene: Situation) {
+  tab.click(role(:button, scene.signal.name))
+  for (detail, is_on) in [
+    ("Rumbling", scene.is_rumbling),
+    ("Dark", scene.is_dark),
+    ("Storm", scene.is_stormy),
+    ("Cat", scene.has_cat),
+  ] {
+    if tab.is_checked(role(:checkbox, detail)) != is_on { tab.click(role(:checkbox, detail)) }
+  }
+}
+
+// Sets each scene and acts it out. The one that finishes a rescue has no Next.
+pub fn stage(tab: BrowserTab, scenes: [Example], by_keys: Bool = false) {
+  for scene in scenes {
+    set_scene(tab, scene.situation)
+    if by_keys { tab.press("{Int(scene.care) + 1}") } else { tab.click(care_title(scene.care)) }
+    tab.click("Skip")
+    if tab.is_visible("Next") { tab.click("Next") }
+  }
+}
+
+// A rescue's three scores, and then the scenes used.
+pub fn standing(tab: BrowserTab) -> Text { tab.texts(css(".score, .tally strong")).join(", ") }

@@ -54,7 +54,7 @@ view Suggestions() {
   </div>
 }
 
-view SceneSetter(scene: Situation) {
+pub view SceneSetter(scene: Situation) {
   <div class="choices" role="group" aria-label="The scene">
     <div class="segmented">
       for signal in Signal.all {

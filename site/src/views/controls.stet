@@ -4,6 +4,7 @@ import ../art/props { PropIcon }
 import ../cast { name_of }
 import ../inquiry
 import ../keys { key_for }
+import ../rescuing
 import ../rules/family { Memory }
 import ../rules/needs { is_met }
 import ../rules/situation { Care }
@@ -13,20 +14,25 @@ import ../words { care_title, mood_text, outcome_text, room_text }
 import ./bedtime { Bedtime }
 import ./milestones { Adoption, Celebration }
 import ./patience { Patience }
+import ./rescue { RescueControls }
 
 pub view Controls(is_paused: Bool) {
   <div class="controls" tabindex="-1">
-    match showing.phase {
-      :asking | :watching | :pretending => <Caring/>
-      :adopting => <Adoption/>
-      :bedtime => <Bedtime/>
-      :celebrating => <Celebration/>
+    if rescuing.current is some(attempt) {
+      <RescueControls attempt={attempt}/>
+    } else {
+      match showing.phase {
+        :asking | :watching | :pretending => <Caring/>
+        :adopting => <Adoption/>
+        :bedtime => <Bedtime/>
+        :celebrating => <Celebration/>
+      }
     }
     if session.current.phase == :asking { <Patience is_paused={is_paused}/> }
   </div>
 }
 
-view Caring() {
+pub view Caring() {
   if showing.round.first() is some(yours) {
     <Prompt title={verdict(yours)} detail="Argyle will remember that.">
       <GoOn label="Next"/>
@@ -43,7 +49,7 @@ view Caring() {
 }
 
 fn verdict(yours: Memory) -> Str {
-  if session.was_too_slow { return "The moment passed." }
+  if session.was_too_slow and not rescuing.is_open { return "The moment passed." }
   if is_met(yours.example) { "Just right." } else { "Not quite." }
 }
 
@@ -59,11 +65,15 @@ pub view GoOn(label: Str) {
   <button
     class="primary"
     autofocus
-    on.click={if showing.is_playing_out { showing.skip_ahead() } else { session.play(:go_on) }}
+    on.click={if showing.is_playing_out { showing.skip_ahead() } else { go_on() }}
   >
     if showing.is_playing_out { "Skip" } else { "{label}" }
     <Icon name={icons.arrow_right}/>
   </button>
+}
+
+fn go_on() {
+  if rescuing.is_open { rescuing.go_on() } else { session.play(:go_on) }
 }
 
 pub view CareButtons(chosen: Care?, on.choose: Care) {
@@ -82,7 +92,7 @@ pub view CareButtons(chosen: Care?, on.choose: Care) {
   </div>
 }
 
-view Outcomes(round: [Memory]) {
+pub view Outcomes(round: [Memory]) {
   <ul class="outcomes" aria-live="polite">
     for generation, memory in round key generation {
       <li class.is-missed={not is_met(memory.example)}>

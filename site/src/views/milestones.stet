@@ -1,7 +1,9 @@
 // An adoption and the win. Their buttons are away from where Next was, so that a double click on
 // that doesn't skip them.
+import icons { Icon }
 import ../cast { name_of }
 import ../inquiry
+import ../rescuing
 import ../rules/family { choose }
 import ../rules/report { Quirk, last_quirk }
 import ../session
@@ -38,7 +40,10 @@ pub view Celebration() {
   } else {
     <p class="heirloom">"There isn't one odd habit left among the three of them."</p>
   }
-  <div><GoOn label="Keep playing"/></div>
+  <div class="row">
+    <GoOn label="Keep playing"/>
+    <button on.click={rescuing.open_list()}><Icon name={icons.life_buoy}/>"Rescues"</button>
+  </div>
 }
 
 view Heirloom(quirk: Quirk) {

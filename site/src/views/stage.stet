@@ -4,6 +4,7 @@ import ../art/room { Room }
 import ../art/sock { Sock, face_after, face_for }
 import ../cast { character }
 import ../make_believe
+import ../rules/attempt { caregivers }
 import ../rules/family { Choice, Memory, choose }
 import ../rules/situation { Situation }
 import ../session
@@ -16,13 +17,20 @@ const shift_for_each_missing = 55
 
 live situations: List<Situation> = match showing.phase {
   :bedtime => List.filled(showing.memories.size, make_believe.scene)
-  :pretending => List.filled(showing.memories.size, showing.round[0].example.situation)
+  :pretending => acted_scene()
+  :celebrating if showing.is_rescued => acted_scene()
   else => session.current.situations()
+}
+
+fn acted_scene() -> List<Situation> {
+  List.filled(showing.memories.size, showing.round[0].example.situation)
 }
 
 // While a scene is being set, the caregivers say what they'd do in it.
 live thoughts: List<Choice> = if showing.phase == :bedtime {
-  session.current.caregivers().map(own => choose(own, make_believe.scene))
+  showing.memories[..min(showing.memories.size, caregivers)].map(
+    own => choose(own, make_believe.scene)
+  )
 } else {
   showing.round.filter_map(memory => memory.choice)
 }

@@ -1,0 +1,1 @@
+.best { display: inline-flex; align-items: center; gap: .5rem; font-weight: 700 }
