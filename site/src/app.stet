@@ -25,6 +25,7 @@ claim never uses Storage.set except [
   session.start_over,
   patience.set_waits_forever,
   rescuing.record,
+  rescuing.set_place,
 ]
 
 claim before session.start_over() { dialog.confirm returned true }

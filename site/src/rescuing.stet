@@ -1,36 +1,45 @@
 // The rescue that this tab has open, and the save that all five share.
+import json { Json }
 import storage
-import ./rules/attempt { Attempt, attempt_of }
+import ./rules/attempt { Attempt, attempt_of, catch_up }
 import ./rules/logbook { Logbook }
 import ./rules/sitter { Rescue }
 import ./rules/situation { Example }
 import ./showing
 
-live saved = storage.slot("rescues", Logbook(), area: :unsent)
+live saved = storage.slot("rescues", Logbook(), area: :unsent, on.outside_change: load())
 pub live logbook: Logbook = @saved.value
 
-pub var is_listing = false
+// What this tab has open. With no rescue, that's the player's own game. The list covers either.
+data Place { rescue: Rescue? = none, is_listing: Bool = false }
+Place is Json
 
-// This is none while the player's own game is on show.
-pub var current: Attempt? = none
-pub live rescue: Rescue? = @current?.rescue
-pub live is_open = @current is not none
+live place = storage.slot("open", Place {}, area: :tab, shows_notice: false)
+pub live is_listing = @place.value.is_listing
 
 // The saved scenes that `current` came of.
-var seen: List<Example> = []
+var seen: List<Example> = saved_scenes(@place.value.rescue)
+
+pub var current: Attempt? = @place.value.rescue.map(chosen => attempt_of(chosen, @seen))
+pub live rescue: Rescue? = @current?.rescue
+pub live is_open = @current is not none
 
 // Whether the latest scene is still on the stage.
 pub var is_watching = false
 
-pub fn open_list() { @is_listing = true }
+fn saved_scenes(rescue: Rescue?) -> List<Example> { @logbook.record(rescue else return []).scenes }
 
-pub fn close_list() { @is_listing = false }
+fn set_place(place: Place) { @place.set(place) }
+
+pub fn open_list() { set_place(Place { rescue: @rescue, is_listing: true }) }
+
+pub fn close_list() { set_place(Place { rescue: @rescue }) }
 
 // With none, this goes back to the player's own game.
 pub fn open(rescue: Rescue?) {
-  close_list()
+  set_place(Place { rescue })
   if rescue == @rescue { return }
-  @seen = if rescue is some(chosen) { @logbook.record(chosen).scenes } else { [] }
+  @seen = saved_scenes(rescue)
   show(rescue.map(chosen => attempt_of(chosen, @seen)))
 }
 
@@ -57,9 +66,20 @@ pub fn try_again() {
   if record(attempt) { show(attempt) }
 }
 
+// If this tab was behind, it's only brought up to date, since the press was meant for another
+// family.
 fn record(attempt: Attempt) -> Bool {
   scenes = copy @seen
   is_kept = @saved.change(it => it.keep(attempt, scenes))
-  if is_kept { @seen = attempt.scenes }
+  if is_kept { @seen = attempt.scenes } else { load() }
   is_kept
+}
+
+fn load() {
+  scenes = saved_scenes(@rescue)
+  if scenes == @seen { return }
+  var attempt = copy @current else return
+  catch_up(edit attempt, scenes)
+  @seen = scenes
+  show(attempt)
 }

@@ -24,16 +24,16 @@ pub fn open_after(moves: List<Move>) -> BrowserTab {
   tab
 }
 
-pub fn open_list(tab: BrowserTab) { tab.click(css(".masthead button", text: "Rescues")) }
+pub fn list_rescues(tab: BrowserTab) { tab.click(css(".masthead button", text: "Rescues")) }
 
 pub fn open_rescue(tab: BrowserTab, title: Str) {
-  open_list(tab)
+  list_rescues(tab)
   tab.click(role(:button, title))
 }
 
 // What the list says of each best, from top to bottom.
 pub fn bests(tab: BrowserTab) -> List<Text> {
-  open_list(tab)
+  list_rescues(tab)
   listed = tab.texts(css("td:last-child"))
   tab.click("Close")
   listed

@@ -33,6 +33,15 @@ pub fn attempt_of(rescue: Rescue, scenes: [Example]) -> Attempt {
   attempt
 }
 
+// Brings an attempt up to these scenes, without acting out again the ones that it has had.
+pub fn catch_up(edit attempt: Attempt, scenes: [Example]) {
+  if scenes.starts_with(attempt.scenes) {
+    for scene in scenes[attempt.scenes.size..] { attempt.act_out(scene) }
+  } else {
+    attempt = attempt_of(attempt.rescue, scenes)
+  }
+}
+
 // Whether these scenes get all three to 64. Every sock remembers a scene just as it was staged, so
 // this doesn't have to act them out.
 pub fn puts_right(rescue: Rescue, scenes: [Example]) -> Bool {

@@ -1,0 +1,213 @@
+import random
+import test_tabs { BrowserTab, css, open_tab, role, wait }
+import ./rules/players { kind_move, moves_until }
+import ./rules/solutions { scene, the_eight }
+import ./visitor { bests, give, open_after, list_rescues, open_rescue, stage, standing }
+
+with test_tabs
+
+fn open_good_intentions() -> BrowserTab {
+  tab = open_tab("/")
+  open_rescue(tab, "Good intentions")
+  tab
+}
+
+fn saved_logbook(tab: BrowserTab) -> Logbook {
+  json.decode<Logbook>(tab.stored(:unsent, "rescues") else return Logbook())
+}
+
+// Saves an attempt as another tab would.
+fn save_elsewhere(tab: BrowserTab, rescue: Rescue, scenes: [Example], is_heard: Bool) {
+  var newer = saved_logbook(tab)
+  before = newer.record(rescue).scenes
+  expect newer.keep(attempt_of(rescue, scenes), before)
+  tab.store(:unsent, "rescues", json.encode(newer), is_heard: is_heard)
+}
+
+test "a rescue and the player's own game each outlast whatever is done in the other" {
+  tab = open_tab("/")
+  give(tab, ["Feed"])
+  open_rescue(tab, "Good intentions")
+  stage(tab, the_eight()[..5], by_keys: true)
+  wait(1m)
+  tab.reload()
+  expect standing(tab) == "60/64, 56/64, 32/64, 5 scenes used"
+  tab.click("Back to my socks")
+  expect tab.texts(css(".clock, .readiness button")) == ["Day 1 · Morning", "1 memory"]
+  expect tab.count(css(".unknown")) == 6
+  tab.click("Start over")
+  tab.click("Wash them")
+  open_rescue(tab, "Good intentions")
+  expect standing(tab) == "60/64, 56/64, 32/64, 5 scenes used"
+}
+
+test "the game's clock stops under the list or a rescue, and then goes on from where it was" {
+  tab = open_tab("/")
+  give(tab, ["Feed"])
+  wait(5.5s)
+  list_rescues(tab)
+  wait(1m)
+  tab.click(role(:button, "Cat person"))
+  wait(1m)
+  expect tab.count(role(:timer)) == 0
+  tab.click("Back to my socks")
+  expect tab.has_text(role(:timer), "wait 15 s") and tab.is_visible("1 memory")
+  wait(16s)
+  expect tab.is_visible("The moment passed.")
+  open_rescue(tab, "Cat person")
+  tab.click("Cuddle")
+  expect tab.texts(css(".prompt h2")) == ["Just right."]
+}
+
+test "a scene that's being set stays with its own family" {
+  tab = open_after(moves_until(2, :bedtime, kind_move))
+  tab.click(role(:checkbox, "Storm"))
+  before = tab.screen()
+  open_rescue(tab, "Cat person")
+  plain = tab.screen()
+  expect tab.count(css(".stage .storm, .stage .cat")) == 0
+  tab.click(role(:checkbox, "Dark"))
+  open_rescue(tab, "Early to bed")
+  expect not tab.is_checked(role(:checkbox, "Dark"))
+  open_rescue(tab, "Cat person")
+  expect tab.screen() == plain
+  tab.click("Feed")
+  tab.click("Back to my socks")
+  expect tab.screen() == before
+}
+
+test "a reload returns each tab to what it had open" {
+  tabs = [open_tab("/"), open_tab("/"), open_good_intentions(), open_tab("/")]
+  list_rescues(tabs[1])
+  open_rescue(tabs[3], "Cat person")
+  list_rescues(tabs[3])
+  for tab in tabs { tab.reload() }
+  expect tabs.map(tab => tab.count(role(:dialog))) == [0, 1, 0, 1]
+  for listing in [tabs[1], tabs[3]] { listing.click("Close") }
+  for tab in tabs { tab.reload() }
+  expect tabs.flat_map(tab => tab.texts(css(".clock, dialog")))
+    == ["Day 1 · Sunrise", "Day 1 · Sunrise", "Rescue · Good intentions", "Rescue · Cat person"]
+}
+
+// As in the game's test, this takes away what a crash can, which is all but `:unsent`.
+test "a finished rescue and its best last until the next visit, even after a crash" {
+  first = open_good_intentions()
+  stage(first, the_eight())
+  for key in first.stored_keys(:local) { first.store(:local, key, none, is_heard: false) }
+  first.close()
+  tab = open_good_intentions()
+  expect tab.is_visible("Rescued in 8 scenes. Par is 8.") and bests(tab)[0] == "8 Par"
+}
+
+test "two tabs share a rescue, while a third has the player's own game" {
+  (one, other, own) = (open_good_intentions(), open_good_intentions(), open_tab("/"))
+  stage(one, the_eight()[..1])
+  stage(other, the_eight()[1..2])
+  expect one.is_visible("2 scenes used") and one.screen() == other.screen()
+  expect own.is_visible("Day 1 · Sunrise")
+  stage(one, the_eight()[2..])
+  expect other.is_visible("Rescued in 8 scenes. Par is 8.")
+  other.click("Try again")
+  expect standing(one) == "60/64, 25/64, 20/64, 0 scenes used"
+  expect bests(own)[0] == "8 Par"
+}
+
+test "a scene goes on playing out while other tabs play the game and another rescue" {
+  (tab, own, other) = (open_good_intentions(), open_tab("/"), open_tab("/"))
+  open_rescue(other, "Cat person")
+  tab.click("Feed")
+  before = tab.screen()
+  own.click("Feed")
+  other.click("Feed")
+  expect tab.is_visible("Skip") and tab.screen() == before
+}
+
+test "a press in a tab that's behind on its rescue only brings it up to date" {
+  tab = open_good_intentions()
+  stage(tab, the_eight()[..1])
+
+  // The other tab has gone on, or finished, or tried again, or got as far by another way.
+  (from, to) = each((0, 2), (0, 8), (0, 0), (1, 2))
+  newer = the_eight()[from..to]
+  save_elsewhere(tab, :good_intentions, newer, is_heard: false)
+  text = tab.stored(:unsent, "rescues")
+  tab.click(each("Feed", "Try again"))
+  expect tab.stored(:unsent, "rescues") == text
+  expect tab.is_visible("{newer.size.with_noun("scene", "scenes")} used")
+  expect tab.screen() == open_good_intentions().screen()
+}
+
+test "a tab that hasn't heard of a best, or of another rescue's scenes, loses neither" {
+  tab = open_good_intentions()
+  save_elsewhere(tab, :good_intentions, the_eight(), is_heard: false)
+  save_elsewhere(tab, :good_intentions, [], is_heard: false)
+  save_elsewhere(tab, :cat_person, the_eight(), is_heard: false)
+  stage(tab, [scene("Crying, rumbling", :nothing)] + the_eight())
+  expect tab.is_visible("Rescued in 9 scenes. Par is 8.") and bests(tab)[0] == "8 Par"
+  open_rescue(tab, "Cat person")
+  expect tab.is_visible("8 scenes used")
+}
+
+test "scenes that there was no room for are saved once there is" {
+  tab = open_good_intentions()
+  tab.set_storage_full(true)
+  stage(tab, the_eight()[..2])
+  expect tab.is_visible("Your changes couldn't be saved on this device.")
+  tab.set_storage_full(false)
+  stage(tab, the_eight()[2..3])
+  expect saved_logbook(tab).record(:good_intentions).scenes == the_eight()[..3]
+}
+
+test "however three tabs take turns, a step changes only what its own tab has open" {
+  set_time_limit(5m)
+  tabs = [open_after(moves_until(2, :asking, kind_move)), open_tab("/"), open_tab("/")]
+  tabs[0].click("No hurry")
+  var places: List<Rescue?> = [none, none, none]
+  var used = [0; 5]
+  var rng = random.new(each(1, 2))
+  for _ in 0..70 {
+    at = rng.below(3)
+    (tab, opened) = (tabs[at], places[at])
+    (game, before) = (tab.stored(:unsent, "game"), saved_logbook(tab))
+    can_care = tab.count(css(".cares button:not([disabled])")) > 0
+    match rng.below(12) {
+      0..=3 => {
+        tab.press("{1 + rng.below(5)}")
+        if can_care and opened is some(chosen) { used[Int(chosen)] += 1 }
+      }
+      4..=6 => if ["Skip", "Next", "Lights out"].first_where(it => tab.is_visible(it))
+          is some(label) {
+        tab.click(label)
+      }
+      7 | 8 => {
+        chosen = Rescue.all[1 + rng.below(2)]
+        open_rescue(tab, chosen.title)
+        places[at] = chosen
+      }
+      9 => if opened is some(chosen) {
+        tab.click("Try again")
+        used[Int(chosen)] = 0
+      } else {
+        tab.click("Start over")
+        tab.click("Wash them")
+      }
+      10 => if opened is not none {
+        tab.click("Back to my socks")
+        places[at] = none
+      }
+      else => tab.reload()
+    }
+
+    after = saved_logbook(tab)
+    expect opened is none or tab.stored(:unsent, "game") == game
+    for listed in Rescue.all {
+      expect opened == listed or after.record(listed) == before.record(listed)
+      expect after.record(listed).scenes.size == used[Int(listed)]
+    }
+
+    for number, either in tabs {
+      expect either.texts(css(".tally strong")).first()
+        == places[number].map(it => "{used[Int(it)].with_noun("scene", "scenes")} used")
+    }
+  }
+}
