@@ -140,7 +140,7 @@ over* washes only your own game.
 - Each tab has its own rescue, list or game open, and a reload returns to that.
 - If the saved rescues can't be read, they start afresh in every tab, even one that had them open.
   The list and each rescue say so until your next scene replaces the save, whose text is then copied
-  to `rescues.unread`. In a tab that hadn't heard, the first press only brings up the notice.
+  to `rescues.replaced`. In a tab that hadn't heard, the first press only brings up the notice.
 
 ### Accepted limits
 

@@ -13,7 +13,7 @@ import ./views/mind { Mind }
 import ./views/patience { PatienceSwitch }
 import ./views/quilt { Quilt }
 import ./views/rescue { Scoreboard }
-import ./views/rescue_list { RescueList }
+import ./views/rescue_list { DamageNotice, RescueList }
 import ./views/stage { Stage }
 import ./views/why { Why }
 import ./words { hour_names }
@@ -36,7 +36,9 @@ view Page() {
     <Masthead/>
     <main>
       <div class="column">
-        if session.is_save_damaged and not rescuing.is_open {
+        if rescuing.is_open {
+          <DamageNotice/>
+        } else if session.is_save_damaged {
           <div class="alert warning" role="alert">
             "Your saved game couldn't be read. If you play on, this game takes its place."
           </div>

@@ -7,8 +7,30 @@ import ./rules/sitter { Rescue }
 import ./rules/situation { Example }
 import ./showing
 
-live saved = storage.slot("rescues", Logbook(), area: :unsent, on.outside_change: load())
-pub live logbook: Logbook = @saved.value
+data Save { logbook: Logbook, is_stand_in: Bool = false }
+Save is Json { skip is_stand_in }
+
+fn Save.keep(edit self, attempt: Attempt, seen: [Example]) -> Bool {
+  if not @logbook.keep(attempt, seen) { return false }
+  @is_stand_in = false
+  true
+}
+
+// A slot holds on to its last value if it can't read a text, and the rescues are to start afresh.
+fn read_save(text: Str) -> Save? {
+  json.try_decode<Save>(text) else Save { logbook: Logbook(), is_stand_in: true }
+}
+
+live saved = storage.slot(
+  "rescues",
+  Save { logbook: Logbook() },
+  from_text: read_save,
+  area: :unsent,
+  on.outside_change: load(),
+)
+
+pub live logbook: Logbook = @saved.value.logbook
+pub live is_save_damaged = @saved.value.is_stand_in
 
 // What this tab has open. With no rescue, that's the player's own game. The list covers either.
 data Place { rescue: Rescue? = none, is_listing: Bool = false }
@@ -69,8 +91,9 @@ pub fn try_again() {
 // If this tab was behind, it's only brought up to date, since the press was meant for another
 // family.
 fn record(attempt: Attempt) -> Bool {
-  scenes = copy @seen
-  is_kept = @saved.change(it => it.keep(attempt, scenes))
+  (scenes, was_told) = (copy @seen, @is_save_damaged)
+  @saved.read_again()
+  is_kept = (was_told or not @is_save_damaged) and @saved.change(it => it.keep(attempt, scenes))
   if is_kept { @seen = attempt.scenes } else { load() }
   is_kept
 }

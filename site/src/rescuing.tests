@@ -13,7 +13,7 @@ fn open_good_intentions() -> BrowserTab {
 }
 
 fn saved_logbook(tab: BrowserTab) -> Logbook {
-  json.decode<Logbook>(tab.stored(:unsent, "rescues") else return Logbook())
+  json.decode<Save>(tab.stored(:unsent, "rescues") else return Logbook()).logbook
 }
 
 // Saves an attempt as another tab would.
@@ -21,7 +21,7 @@ fn save_elsewhere(tab: BrowserTab, rescue: Rescue, scenes: [Example], is_heard: 
   var newer = saved_logbook(tab)
   before = newer.record(rescue).scenes
   expect newer.keep(attempt_of(rescue, scenes), before)
-  tab.store(:unsent, "rescues", json.encode(newer), is_heard: is_heard)
+  tab.store(:unsent, "rescues", json.encode(Save { logbook: newer }), is_heard: is_heard)
 }
 
 test "a rescue and the player's own game each outlast whatever is done in the other" {
@@ -210,4 +210,89 @@ test "however three tabs take turns, a step changes only what its own tab has op
         == places[number].map(it => "{used[Int(it)].with_noun("scene", "scenes")} used")
     }
   }
+}
+
+const notice = "Your saved rescues couldn't be read, so they've started afresh."
+
+// Returns what's left.
+fn cut_the_end_off(tab: BrowserTab, key: Str, is_heard: Bool = true) -> Text {
+  text = tab.stored(:unsent, key) else panic("nothing is saved there")
+  tab.store(:unsent, key, text[..text.size - 5], is_heard: is_heard)
+  text[..text.size - 5]
+}
+
+test "damaged rescues are owned up to in the list and in a rescue, and don't cost the game" {
+  (rescuer, own) = (open_good_intentions(), open_tab("/"))
+  stage(rescuer, the_eight())
+  own.click("Feed")
+  _ = cut_the_end_off(own, "rescues")
+  own.reload()
+  expect own.is_visible("1 memory") and own.count(role(:alert)) == 0
+  list_rescues(own)
+  expect own.texts(role(:alert)) == [notice] and own.count(css("td", text: "None yet")) == 5
+  own.click(role(:button, "Good intentions"))
+  expect own.texts(role(:alert)) == [notice]
+  expect standing(own) == "60/64, 25/64, 20/64, 0 scenes used" and own.screen() == rescuer.screen()
+}
+
+test "a damaged game doesn't cost the rescues, and they leave it as it is" {
+  tab = open_tab("/")
+  give(tab, ["Feed"])
+  open_rescue(tab, "Good intentions")
+  stage(tab, the_eight()[..1])
+  left = cut_the_end_off(tab, "game")
+  tab.reload()
+  stage(tab, the_eight()[1..2])
+  expect tab.count(role(:alert)) == 0 and tab.stored(:unsent, "game") == left
+  tab.click("Back to my socks")
+  expect tab.has_text(role(:alert), "Your saved game couldn't be read.")
+  tab.click("Start over")
+  tab.click("Wash them")
+  open_rescue(tab, "Good intentions")
+  expect tab.is_visible("2 scenes used")
+}
+
+type News = on_loading | heard | missed
+
+test "however a tab meets the damage, it's told before a scene replaces it, and a copy is kept" {
+  tab = open_good_intentions()
+  stage(tab, the_eight()[..1])
+  if each(true, false) { tab.click("Try again") }
+  news = each(News.all)
+  left = cut_the_end_off(tab, "rescues", is_heard: news == :heard)
+  if news == :on_loading { tab.reload() }
+  if news == :missed { tab.click("Feed") }
+  other = open_good_intentions()
+  for either in [tab, other] {
+    expect either.texts(css("[role=alert], .tally strong")) == [notice, "0 scenes used"]
+  }
+
+  expect tab.stored(:unsent, "rescues") == left
+
+  // This is the same scene as before, so the new save may be just what the damaged one was.
+  stage(tab, the_eight()[..1])
+  for either in [tab, other] {
+    expect either.texts(css("[role=alert], .tally strong")) == ["1 scene used"]
+  }
+
+  expect saved_logbook(tab).record(:good_intentions).scenes == the_eight()[..1]
+  tab.click("Try again")
+  expect tab.stored(:unsent, "rescues.replaced") == left
+}
+
+test "text that isn't a save of the rescues gets the notice, even if it's JSON" {
+  tab = open_tab("/")
+  tab.store(:unsent, "rescues", each("", `{}`, `{"moves":[]}`, `{"logbook":{"recrods":[]}}`))
+  list_rescues(tab)
+  expect tab.texts(role(:alert)) == [notice]
+}
+
+test "a tab that can't read what it had open shows the player's own game" {
+  tab = open_good_intentions()
+  tab.store(:tab, "open", `{"rescue":"good_int`, is_heard: false)
+  tab.reload()
+  expect tab.is_visible("Day 1 · Sunrise")
+  open_rescue(tab, "Cat person")
+  tab.reload()
+  expect tab.is_visible("Rescue · Cat person")
 }
