@@ -3,6 +3,7 @@
 import ./rescuing
 import ./rules/family { Family, Memory }
 import ./rules/game { Phase }
+import ./rules/sitter { is_sitters }
 import ./session
 
 const beat = 1.1s
@@ -32,6 +33,11 @@ pub live round: List<Memory> = if @phase is :watching | :pretending or @is_rescu
 }
 
 pub live is_playing_out = @turns_hidden > 0
+
+// The generation is that of the sock who has this memory.
+pub fn is_from_sitter(generation: Int, memory: Memory) -> Bool {
+  rescuing.is_open and is_sitters(generation, memory)
+}
 
 fn without_last_turns(family: Family, count: Int) -> List<List<Memory>> {
   claim result.size == family.memories.size

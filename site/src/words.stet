@@ -24,8 +24,9 @@ table wish(care: Care) -> Str {
 }
 
 // As in "Argyle fed Bobbin". The generation is that of the sock who was cared for.
-pub fn deed_text(generation: Int, care: Care) -> Text {
-  (giver, sock) = (caregiver_of(generation), name_of(generation))
+pub fn deed_text(generation: Int, care: Care, by_sitter: Bool = false) -> Text {
+  giver: Text = if by_sitter { "The sitter" } else { caregiver_of(generation) }
+  sock = name_of(generation)
   match care {
     :feed => "{giver} fed {sock}"
     :cuddle => "{giver} cuddled {sock}"

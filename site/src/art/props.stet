@@ -37,10 +37,22 @@ pub view PropIcon(care: Care) {
 
 // The player is a mitten at the origin, on a sleeve that comes in from the left.
 pub view Mitten() {
-  <g class="prop">
+  <g class="prop mitten">
     <path fill="#fff3df" d="M-52-20q10 0 16-16q10-18 20-7q4 7-3 21q40-3 40 22t-42 23h-31Z"/>
     <rect x="-460" y="-29" width="400" height="60" fill="#5877b8"/>
     <rect x="-460" y="-29" width="400" height="60" fill="url(#knit)"/>
     <rect x="-68" y="-31" width="24" height="64" rx="9" fill="#d7e2ff"/>
+  </g>
+}
+
+// The sitter is a rubber glove, in the same place as the mitten.
+pub view RubberGlove() {
+  <g class="prop glove">
+    <rect x="-460" y="-25" width="400" height="52" fill="#8a6bbf"/>
+    <path
+      fill="#ffd34d"
+      d="M-72-32l30 13q8-2 14-18q7-14 16-7q4 6-3 22h34a5.5 5.5 0 0 1 0 11h8a5.5 5.5 0 0 1 0 11h-4a5.5 5.5 0 0 1 0 11h-10a5.5 5.5 0 0 1 0 11h-55l-30 12Z"
+    />
+    <path d="M19-11h-21M23 0h-25M13 11h-15M-62-27v56"/>
   </g>
 }

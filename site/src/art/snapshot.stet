@@ -1,11 +1,11 @@
 import ../cast { character }
 import ../rules/situation { Example }
-import ./props { Mitten, Prop }
+import ./props { Mitten, Prop, RubberGlove }
 import ./room { RoomWindow }
 import ./sock { Sock, face_for }
 
 // A small picture of one example, with the sock in `generation` and whoever was caring for it.
-pub view Snapshot(generation: Int, example: Example) {
+pub view Snapshot(generation: Int, example: Example, by_sitter: Bool) {
   situation = example.situation
 
   <svg class="snapshot" class.is-dark={situation.is_dark} viewBox="0 0 220 150" aria-hidden="true">
@@ -13,7 +13,7 @@ pub view Snapshot(generation: Int, example: Example) {
     <rect class="floor" y="126" width="220" height="24"/>
     <g transform="translate(136 7) scale(0.41)"><RoomWindow situation={situation}/></g>
     if generation == 0 {
-      <g transform="translate(52 92) scale(0.6)"><Mitten/></g>
+      <g transform="translate(52 92) scale(0.6)">if by_sitter { <RubberGlove/> } else { <Mitten/> }</g>
     } else {
       <g transform="translate(40 140) scale(0.52)">
         <Sock who={character(generation - 1)} face={:calm}/>

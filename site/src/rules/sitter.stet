@@ -1,6 +1,6 @@
 // The families that a sitter has muddled.
 import json { Json }
-import ./family { Family }
+import ./family { Family, Memory }
 import ./game { replay }
 import ./needs { need_in }
 import ./situation { Care, Situation }
@@ -39,4 +39,9 @@ pub fn left_by_sitter(rescue: Rescue) -> Family {
   }
 
   game.family
+}
+
+// In a rescue, the sitter gave all of Argyle's care by day, and the player only plays make-believe.
+pub fn is_sitters(generation: Int, memory: Memory) -> Bool {
+  generation == 0 and memory.occasion.hour is not none
 }

@@ -1,6 +1,6 @@
 import test_tabs { css, open_tab, wait }
 import ../rules/players { kind_move, moves_until }
-import ../visitor { give, open_after }
+import ../visitor { give, open_after, open_rescue }
 
 with test_tabs
 
@@ -42,4 +42,14 @@ test "a long diary calls a memory replaced just when a later one has its situati
   }
 
   expect replaced > 0
+}
+
+test "in a rescue, Argyle's days were the sitter's and its scenes are the player's" {
+  tab = open_tab("/")
+  open_rescue(tab, "Early to bed")
+  give(tab, ["Do nothing"])
+  tab.click("19 memories")
+  deeds = tab.texts(css(".deed"))
+  expect deeds.size == 19 and deeds[0] == "You did nothing for Argyle"
+  expect deeds[1..].all(deed => deed.starts_with("The sitter "))
 }

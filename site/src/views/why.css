@@ -9,6 +9,7 @@ h3 { display: inline; margin-right: .6rem; font-size: .95rem }
   font-size: .9rem;
 }
 .strip li.is-yours { background: var(--highlight) }
+.strip li.is-sitters { background: #f1e8ff }
 .strip strong { margin-top: .4rem }
 .strip small { color: #66554f }
 .strip li + li::before {

@@ -1,11 +1,14 @@
-// Traces a habit back to the player, as a strip of snapshots and as a tree of all its examples.
+// Traces a habit back to the player or the sitter, as a strip of snapshots and as a tree of all its
+// examples.
 import extra/tree_view
 import ../art/snapshot { Snapshot }
 import ../art/sock { Portrait }
 import ../cast { character, name_of }
 import ../inquiry { Inquiry }
+import ../rescuing
 import ../rules/family { Memory }
 import ../rules/lineage { finish_trail, most_like, sources_of }
+import ../showing
 import ../words { deed_text, habit_text, occasion_text, situation_text }
 import ./popup { Popup }
 
@@ -16,6 +19,7 @@ pub view Why(asked: Inquiry) {
   live trail = finish_trail(asked.memories, asked.generation, @begun)
 
   name = name_of(asked.generation)
+  origin = if rescuing.is_open { "the sitter, or to you" } else { "you" }
 
   <Popup title="Where did {name} get that idea?" on.close={inquiry.close()}>
     <p class="belief">
@@ -30,7 +34,7 @@ pub view Why(asked: Inquiry) {
       }
     </ol>
     <h3>"{name} learned this from {asked.habit.sources.size.with_noun("example", "examples")}"</h3>
-    <small class="muted">"Pick one to follow it back to you."</small>
+    <small class="muted">"Pick one to follow it back to {origin}."</small>
     <tree_view.Tree
       class="sources"
       label="Examples"
@@ -45,9 +49,11 @@ pub view Why(asked: Inquiry) {
 }
 
 view Frame(generation: Int, memory: Memory) {
-  <li class.is-yours={generation == 0}>
-    <Snapshot generation={generation} example={memory.example}/>
-    <strong>{deed_text(generation, memory.example.care)}</strong>
+  by_sitter = showing.is_from_sitter(generation, memory)
+
+  <li class.is-yours={generation == 0 and not by_sitter} class.is-sitters={by_sitter}>
+    <Snapshot generation={generation} example={memory.example} by_sitter={by_sitter}/>
+    <strong>{deed_text(generation, memory.example.care, by_sitter: by_sitter)}</strong>
     <span>{situation_text(memory.example.situation)}</span>
     <small>{occasion_text(memory.occasion)}</small>
   </li>
@@ -66,9 +72,11 @@ fn source_item(asked: Inquiry, trail: [Int], open_ids: [Text]) -> tree_view.Item
   generation = asked.generation + 1 - trail.size
   memory = asked.memories[generation][trail[trail.size - 1]]
   shown_sources: List<Int> = if open_ids.has(id_of(trail)) { sources_of(memory) } else { [] }
+  by_sitter = showing.is_from_sitter(generation, memory)
+  deed = deed_text(generation, memory.example.care, by_sitter: by_sitter)
   tree_view.Item {
     id: id_of(trail),
-    label: "{occasion_text(memory.occasion)}: {deed_text(generation, memory.example.care)}",
+    label: "{occasion_text(memory.occasion)}: {deed}",
     detail: situation_text(memory.example.situation),
     is_branch: generation > 0,
     children: shown_sources.map(at => source_item(asked, trail + [at], open_ids)),

@@ -1,7 +1,8 @@
 import test_tabs { css, open_tab, role, wait }
 import ../rules/game { replay }
 import ../rules/players { kind_move, moves_until }
-import ../visitor { give, open_after }
+import ../rules/solutions { scene }
+import ../visitor { give, open_after, open_rescue, stage }
 import ../words { habit_text, occasion_text, situation_text }
 
 with test_tabs
@@ -107,4 +108,35 @@ test "the quilt, the diary and the tree each trace a younger sock's choice to th
   }
 
   expect tab.is_visible("Where did Tuft get that idea?") and tab.texts(trace) == expected
+}
+
+test "the sitter's examples are the sitter's, in words and in pictures" {
+  tab = open_tab("/")
+  open_rescue(tab, "Early to bed")
+  tab.click(role(:checkbox, "Dark"))
+  tab.press_in(css(".is-lit .charm"), "enter")
+  listed = tab.texts(role(:treeitem))
+  expect listed.size == 6 and listed.all(row => row.contains(": The sitter tucked Argyle in"))
+  expect tab.texts(css(".strip strong")) == ["The sitter tucked Argyle in"]
+  expect tab.count(css(".strip .glove")) == 1 and tab.count(css(".strip .mitten, .is-yours")) == 0
+  expect tab.is_visible("Pick one to follow it back to the sitter, or to you.")
+}
+
+test "in a rescue, one of Tuft's habits leads back to the player, and another to the sitter" {
+  tab = open_tab("/")
+  open_rescue(tab, "Early to bed")
+  stage(tab, [scene("Crying, dark", :cuddle)])
+  tab.click(role(:tab, "Tuft"))
+  tab.click(role(:checkbox, "Dark"))
+  tab.press_in(css(".is-lit .charm"), "enter")
+  expect tab.is_visible("Tuft learned this from 1 example")
+  expect tab.texts(css(".strip strong"))
+    == ["Bobbin cuddled Tuft", "Argyle cuddled Bobbin", "You cuddled Argyle"]
+  expect tab.count(css(".is-yours .mitten")) == 1 and tab.count(css(".glove")) == 0
+  tab.click("Close")
+
+  tab.click("7 memories")
+  tab.click("Why memory 6?")
+  expect tab.texts(css(".strip strong"))
+    == ["Bobbin tucked Tuft in", "Argyle tucked Bobbin in", "The sitter tucked Argyle in"]
 }
