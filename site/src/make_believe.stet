@@ -10,6 +10,9 @@ const plain_scene = Situation { signal: :crying }
 var own_scene: Situation? = none
 var rescue_scene = plain_scene
 
+pub live can_set_scene =
+  showing.phase == :bedtime and (rescuing.is_open or session.current.pretends_left > 0)
+
 pub live suggestions = muddles(session.current)
 
 pub live scene: Situation = if rescuing.is_open {

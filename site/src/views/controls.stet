@@ -17,7 +17,7 @@ import ./patience { Patience }
 import ./rescue { RescueControls }
 
 pub view Controls(is_paused: Bool) {
-  <div class="controls" tabindex="-1">
+  <div id="controls" class="controls" tabindex="-1">
     if rescuing.current is some(attempt) {
       <RescueControls attempt={attempt}/>
     } else {

@@ -4,6 +4,7 @@ import extra/data_table { DataTable }
 import ../art/props { PropIcon }
 import ../cast { name_of }
 import ../inquiry
+import ../make_believe
 import ../rules/family { Memory, examples_in }
 import ../rules/learning { last_words }
 import ../rules/needs { is_met }
@@ -11,6 +12,7 @@ import ../rules/situation { Care }
 import ../showing
 import ../words { deed_text, occasion_text, situation_text }
 import ./popup { Popup }
+import ./stage_it { StageIt }
 
 data Entry { number: Int, occasion: Text, situation: Text, care: Care, deed: Text, lesson: Text }
 Entry is fields.Fields
@@ -24,7 +26,7 @@ pub view Diary(generation: Int) {
     data_table.column("situation", "Situation"),
     data_table.column("deed", "What happened"),
     data_table.column("lesson", "Lesson", filter: true),
-    data_table.actions_column("Trace", width: 80),
+    data_table.actions_column("Actions", width: if make_believe.can_set_scene { 160 } else { 80 }),
   ]
   live table = data_table.table(
     entries(generation, @memories),
@@ -44,15 +46,20 @@ pub view Diary(generation: Int) {
       view cell(entry, field) {
         match field {
           "deed" => <span class="deed"><PropIcon care={entry.care}/>{entry.deed}</span>
-          "actions" => if generation > 0 {
-            <button
-              class="small"
-              aria-label="Why memory {entry.number}?"
-              on.click={inquiry.ask_about_memory(generation, @memories[entry.number - 1])}
-            >
-              "Why?"
-            </button>
-          }
+          "actions" => <span class="actions">
+            if generation > 0 {
+              <button
+                class="small"
+                aria-label="Why memory {entry.number}?"
+                on.click={inquiry.ask_about_memory(generation, @memories[entry.number - 1])}
+              >
+                "Why?"
+              </button>
+            }
+            if @memories.get(entry.number - 1) is some(memory) {
+              <StageIt situation={memory.example.situation} which="memory {entry.number}"/>
+            }
+          </span>
           else => "{@table.cell_text(entry, field)}"
         }
       }

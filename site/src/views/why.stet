@@ -11,6 +11,7 @@ import ../rules/lineage { finish_trail, most_like, sources_of }
 import ../showing
 import ../words { deed_text, habit_text, occasion_text, situation_text }
 import ./popup { Popup }
+import ./stage_it { StageIt }
 
 pub view Why(asked: Inquiry) {
   var picked: Text? = none
@@ -44,18 +45,24 @@ pub view Why(asked: Inquiry) {
       on.select={@picked = value}
       open={@open_ids}
       on.open={@open_ids = value}
-    />
+    >
+      view buttons(row) {
+        <StageIt situation={end_of(asked, trail_of(row.id)).example.situation} which={row.label}/>
+      }
+    </tree_view.Tree>
   </Popup>
 }
 
 view Frame(generation: Int, memory: Memory) {
   by_sitter = showing.is_from_sitter(generation, memory)
+  deed = deed_text(generation, memory.example.care, by_sitter: by_sitter)
 
   <li class.is-yours={generation == 0 and not by_sitter} class.is-sitters={by_sitter}>
     <Snapshot generation={generation} example={memory.example} by_sitter={by_sitter}/>
-    <strong>{deed_text(generation, memory.example.care, by_sitter: by_sitter)}</strong>
+    <strong>{deed}</strong>
     <span>{situation_text(memory.example.situation)}</span>
     <small>{occasion_text(memory.occasion)}</small>
+    <StageIt situation={memory.example.situation} which={deed}/>
   </li>
 }
 
@@ -70,7 +77,7 @@ fn source_item(asked: Inquiry, trail: [Int], open_ids: [Text]) -> tree_view.Item
   decreases asked.generation + 1 - trail.size
 
   generation = asked.generation + 1 - trail.size
-  memory = asked.memories[generation][trail[trail.size - 1]]
+  memory = end_of(asked, trail)
   shown_sources: List<Int> = if open_ids.has(id_of(trail)) { sources_of(memory) } else { [] }
   by_sitter = showing.is_from_sitter(generation, memory)
   deed = deed_text(generation, memory.example.care, by_sitter: by_sitter)
@@ -81,6 +88,10 @@ fn source_item(asked: Inquiry, trail: [Int], open_ids: [Text]) -> tree_view.Item
     is_branch: generation > 0,
     children: shown_sources.map(at => source_item(asked, trail + [at], open_ids)),
   }
+}
+
+fn end_of(asked: Inquiry, trail: [Int]) -> read Memory {
+  asked.memories[asked.generation + 1 - trail.size][trail[trail.size - 1]]
 }
 
 fn id_of(trail: [Int]) -> Text { trail.map(at => "{at}").join("/") }
