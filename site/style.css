@@ -40,6 +40,7 @@ main { display: grid; grid-template-columns: minmax(0, 3fr) minmax(0, 2fr); gap:
   background: var(--ink); color: var(--paper); font-size: .85rem; font-weight: 700;
 }
 
+/* app.stet has this width too, to put the panels in order. */
 @media (width < 62rem) {
   .page { max-width: 48rem; padding-inline: .6rem }
   main { grid-template-columns: minmax(0, 1fr) }

@@ -30,6 +30,18 @@ claim never uses Storage.set except [
 
 claim before session.start_over() { dialog.confirm returned true }
 
+// This is the width at which style.css goes down to one column.
+fn has_one_column() -> Bool { Window.matches_media("(width < 62rem)") }
+
+var is_narrow = has_one_column()
+
+task follow_width {
+  loop {
+    await Window.wait_for(["resize"])
+    @is_narrow = has_one_column()
+  }
+}
+
 view Page() {
   <div class="page light" on.keydown={keys.press(event)}>
     <SockDefinitions/>
@@ -50,11 +62,19 @@ view Page() {
             is_paused={ask_to_start_over.running or inquiry.is_open or rescuing.is_listing}
           />
         </section>
-        <CareLabel/>
+        if not @is_narrow { <CareLabel/> }
       </div>
       <div class="column">
-        if rescuing.current is some(attempt) { <Scoreboard attempt={attempt}/> } else { <Quilt/> }
+        // In one column the trees come straight after the controls. It's the other panels that
+        // move, and not by CSS, so that the trees keep their zoom and Tab goes in the order that's
+        // seen.
+        if not @is_narrow { <Scores/> }
         <Mind key={rescuing.rescue?.name else "own"}/>
+        if @is_narrow {
+          if rescuing.is_open { <Scores/> }
+          <CareLabel/>
+          if not rescuing.is_open { <Scores/> }
+        }
       </div>
     </main>
     if inquiry.diary_generation is some(generation) { <Diary generation={generation}/> }
@@ -63,6 +83,10 @@ view Page() {
     <tooltips.Tooltips/>
     <dialog.ConfirmDialog/>
   </div>
+}
+
+view Scores() {
+  if rescuing.current is some(attempt) { <Scoreboard attempt={attempt}/> } else { <Quilt/> }
 }
 
 view Masthead() {

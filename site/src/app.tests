@@ -1,7 +1,7 @@
-import test_tabs { css, open_tab, role, wait }
+import test_tabs { BrowserTab, css, open_tab, role, wait }
 import ./rules/game { Phase }
 import ./rules/players { kind_move, moves_until, teaching_move }
-import ./visitor { give, kind_first_day, open_after }
+import ./visitor { give, kind_first_day, open_after, open_rescue }
 
 with test_tabs
 
@@ -180,4 +180,44 @@ test "a game after starting over looks just like a first game" {
     for either in [tab, fresh] { either.press(key) }
     expect tab.screen() == fresh.screen()
   }
+}
+
+fn panels(tab: BrowserTab) -> List<Text> {
+  tab.texts(css(".patch > h2, .readiness button")).map(text => Text(text.words().list()[0]))
+}
+
+test "on a phone the trees come straight after the controls, and Stage it shows the scene" {
+  tab = open_after(moves_until(2, :bedtime, kind_move))
+  is_rescue = each(false, true)
+  if is_rescue { open_rescue(tab, "Good intentions") }
+  tab.resize(390, 800)
+  if each(true, false) { tab.reload() }
+  (controls, trees) = (tab.bounding_box(css(".controls")), tab.bounding_box(css(".mind")))
+  expect 0.0 <= trees.y - (controls.y + controls.height) < 20.0
+  expect not tab.overflows_horizontally(css("html, .playroom"))
+  tab.press_in(if is_rescue { "Try again" } else { "Lights out" }, "tab")
+  expect tab.is_focused(role(:tab, "Argyle"))
+
+  tab.scroll_by(css(".readiness"), 0.0, 550.0)
+  tab.click(css(".readiness button"))
+  tab.click("Stage it: memory 1")
+  scene = tab.bounding_box(role(:group, "The scene"))
+  expect 0.0 <= scene.y <= 800.0 - scene.height
+  expect tab.texts(css(".signal[aria-pressed=true], label:has(:checked)"))
+    == ["crying", "Rumbling", "Cat"]
+  expect tab.is_visible(if is_rescue { "0 scenes used" } else { "3 scenes left tonight" })
+}
+
+test "the panels change places with the window's width, and the picked sock stays picked" {
+  tab = open_after(moves_until(2, :bedtime, kind_move))
+  tab.click(role(:tab, "Bobbin"))
+  tab.resize(991, 800)
+  expect panels(tab) == ["6", "Care", "Today's"]
+  expect tab.bounding_box(css(".mind")).x == tab.bounding_box(css(".playroom")).x
+  tab.resize(992, 800)
+  expect panels(tab) == ["Care", "Today's", "6"]
+  expect tab.bounding_box(css(".mind")).x > tab.bounding_box(css(".playroom")).x
+  open_rescue(tab, "Cat person")
+  tab.resize(390, 800)
+  expect panels(tab) == ["30", "Cat", "Care"]
 }

@@ -27,7 +27,7 @@ pub view RescueControls(attempt: Attempt) {
     :bedtime => {
       <Prompt
         title="Put this family right."
-        detail="Look in their trees and memories for what went wrong. Then set scenes and show Argyle what to do, as few as you can."
+        detail="Set scenes and show Argyle what to do, until Argyle, Bobbin and Tuft each get all 64 situations right. Their trees and memories show what went wrong."
       />
       <SceneSetter scene={make_believe.scene}/>
       <CareButtons chosen={none} on.choose={make_believe.act_out(value)}/>
@@ -42,7 +42,9 @@ pub view RescueControls(attempt: Attempt) {
     else => <Caring/>
   }
   <div class="row">
-    if showing.phase == :bedtime { <span class="muted">"Every scene counts."</span> }
+    if showing.phase == :bedtime {
+      <span class="muted">"This is scene {attempt.scenes.size + 1}."</span>
+    }
     <button class="end" on.click={rescuing.try_again()}>
       <Icon name={icons.rotate_ccw}/>"Try again"
     </button>
@@ -52,7 +54,7 @@ pub view RescueControls(attempt: Attempt) {
 pub view Scoreboard(attempt: Attempt) {
   <section class="patch scoreboard" aria-label="Scores">
     <h2>{attempt.rescue.title}</h2>
-    <p class="goal">"Argyle, Bobbin and Tuft must each get all 64 situations right."</p>
+    <p class="goal">"Every scene counts, so use as few as you can."</p>
     <ul>
       for generation, memories in showing.memories[..caregivers] key generation {
         <Score generation={generation} memories={memories}/>
