@@ -30,6 +30,9 @@ claim never uses Storage.set except [
 
 claim before session.start_over() { dialog.confirm returned true }
 
+// No move is saved to the player's own game while a rescue is open.
+claim before session.record(_) { rescuing.current is none }
+
 // This is the width at which style.css goes down to one column.
 fn has_one_column() -> Bool { Window.matches_media("(width < 62rem)") }
 

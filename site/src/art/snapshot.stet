@@ -13,7 +13,9 @@ pub view Snapshot(generation: Int, example: Example, by_sitter: Bool) {
     <rect class="floor" y="126" width="220" height="24"/>
     <g transform="translate(136 7) scale(0.41)"><RoomWindow situation={situation}/></g>
     if generation == 0 {
-      <g transform="translate(52 92) scale(0.6)">if by_sitter { <RubberGlove/> } else { <Mitten/> }</g>
+      <g transform="translate(52 92) scale(0.6)">
+        if by_sitter { <RubberGlove/> } else { <Mitten/> }
+      </g>
     } else {
       <g transform="translate(40 140) scale(0.52)">
         <Sock who={character(generation - 1)} face={:calm}/>

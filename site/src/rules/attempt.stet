@@ -1,9 +1,10 @@
 // One try at putting a sitter's family right.
 import ./family { Family, examples_in }
 import ./learning { learn }
+import ./needs { is_right }
 import ./report { blind_spots }
-import ./sitter { Rescue, left_by_sitter }
-import ./situation { Example, all_situations }
+import ./sitter { Rescue, is_sitters, left_by_sitter }
+import ./situation { Example, Situation, all_situations }
 
 // These are Argyle, Bobbin and Tuft. Lint doesn't count.
 pub const caregivers = 3
@@ -14,13 +15,50 @@ pub type Attempt {
   pub readonly scenes: List<Example>,
   pub readonly is_done: Bool,
 }
+  // Each sock has the examples that it was left with, and then every scene, just as it was staged.
+  claim @family.memories.size == left_by_sitter(@rescue).memories.size
+  claim every generation, own in left_by_sitter(@rescue).memories {
+    examples_in(@family.memories[generation]) == examples_in(own) + @scenes
+  }
+  // The sitter is named for just the examples that came before the player's scenes.
+  claim every at, memory in @family.memories[0] {
+    is_sitters(0, memory) == (at < @family.memories[0].size - @scenes.size)
+  }
+  claim @is_done == all_three_are_right(@family)
+  claim @is_done == is_rescued_by(@rescue, @scenes)
+
+// Argyle, Bobbin and Tuft would each give the right care in every situation.
+spec fn all_three_are_right(family: Family) -> Bool {
+  family.memories.size >= 3
+    and every generation in 0..3 { is_always_right(examples_in(family.memories[generation])) }
+}
+
+// They would, if they had these scenes after what the sitter left them with.
+pub spec fn is_rescued_by(rescue: Rescue, scenes: [Example]) -> Bool {
+  every generation in 0..3 {
+    is_always_right(examples_in(left_by_sitter(rescue).memories[generation]) + scenes)
+  }
+}
+
+spec fn is_always_right(history: [Example]) -> Bool {
+  0 < history.size <= Size.max_items() and every situation: Situation {
+    is_right(Example { situation, care: learn(history).habit_for(situation).care })
+  }
+}
 
 pub fn Attempt.new(rescue: Rescue) -> Attempt {
+  claim result.rescue == rescue and result.family == left_by_sitter(rescue)
+  claim result.scenes.is_empty()
+
   family = left_by_sitter(rescue)
   Attempt { rescue, family, scenes: [], is_done: is_put_right(family) }
 }
 
 pub fn Attempt.act_out(edit self, scene: Example) {
+  // Every scene counts, until the first one that puts the family right.
+  claim if old @is_done { identical(self, old self) } else { @scenes == old @scenes + [scene] }
+  claim @rescue == old @rescue
+
   if @is_done { return }
   @family.act_out(@rescue.last_day, scene)
   @scenes.push(scene)
@@ -28,6 +66,9 @@ pub fn Attempt.act_out(edit self, scene: Example) {
 }
 
 pub fn attempt_of(rescue: Rescue, scenes: [Example]) -> Attempt {
+  claim result.rescue == rescue and scenes.starts_with(result.scenes)
+  claim result.is_done or result.scenes == scenes
+
   var attempt = Attempt(rescue)
   for scene in scenes { attempt.act_out(scene) }
   attempt
@@ -45,14 +86,32 @@ pub fn catch_up(edit attempt: Attempt, scenes: [Example]) {
 // Whether these scenes get all three to 64. Every sock remembers a scene just as it was staged, so
 // this doesn't have to act them out.
 pub fn puts_right(rescue: Rescue, scenes: [Example]) -> Bool {
-  left_by_sitter(rescue).memories[..caregivers].all(own => is_faultless(examples_in(own) + scenes))
+  claim result == is_rescued_by(rescue, scenes)
+
+  left = left_by_sitter(rescue).memories
+  for generation in 0..caregivers {
+    if not is_faultless(examples_in(left[generation]) + scenes) { return false }
+  }
+
+  true
 }
 
 fn is_put_right(family: Family) -> Bool {
-  family.memories[..caregivers].all(own => is_faultless(examples_in(own)))
+  claim result == all_three_are_right(family)
+
+  for generation in 0..caregivers {
+    if not is_faultless(examples_in(family.memories[generation])) { return false }
+  }
+
+  true
 }
 
-fn is_faultless(history: [Example]) -> Bool { score(history) == all_situations.size }
+fn is_faultless(history: [Example]) -> Bool {
+  require history.size > 0
+  claim result == is_always_right(history)
+
+  blind_spots(learn(history)).is_empty()
+}
 
 // How many of the 64 situations a sock with this history would get right.
 pub fn score(history: [Example]) -> Int { all_situations.size - blind_spots(learn(history)).size }

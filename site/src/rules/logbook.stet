@@ -1,6 +1,6 @@
 // What's kept of the rescues between visits.
 import json { Json }
-import ./attempt { Attempt, puts_right }
+import ./attempt { Attempt, is_rescued_by, puts_right }
 import ./sitter { Rescue }
 import ./situation { Example }
 
@@ -9,7 +9,16 @@ pub data Record { scenes: List<Example>, best_scenes: List<Example> }
 pub Record is Json
 
 pub type Logbook { records: Map<Rescue, Record> }
+  claim every method {
+    every rescue: Rescue { is_no_worse(old @best(rescue), @best(rescue)) }
+  }
+
 pub Logbook is Json
+
+spec fn is_no_worse(before: Int?, after: Int?) -> Bool {
+  was = before else return true
+  after is some(now) and now <= was
+}
 
 pub fn Logbook.new() -> Logbook { Logbook { records: Map() } }
 
@@ -18,14 +27,31 @@ pub fn Logbook.record(self, rescue: Rescue) -> Record {
 }
 
 pub fn Logbook.best(self, rescue: Rescue) -> Int? {
+  claim if result is some(count) {
+    count == @record(rescue).best_scenes.size and is_rescued_by(rescue, @record(rescue).best_scenes)
+  }
+
   scenes = @record(rescue).best_scenes
-  if scenes.is_empty() or not puts_right(rescue, scenes) { return none }
+  if not puts_right(rescue, scenes) { return none }
   scenes.size
 }
 
 // Saves an attempt in place of the scenes that the player was looking at. Returns false if those
 // aren't the saved ones, as when another tab has gone on without this one having heard yet.
 pub fn Logbook.keep(edit self, attempt: Attempt, seen: [Example]) -> Bool {
+  spec rescue = attempt.rescue
+  spec count = attempt.scenes.size
+  claim result == (old @record(rescue).scenes == seen)
+  claim if result { @record(rescue).scenes == attempt.scenes } else { identical(self, old self) }
+  claim every other: Rescue { other == rescue or @record(other) == old @record(other) }
+
+  // Only finishing makes a best, and that's the fewer of this attempt's scenes and the last best.
+  claim if result and attempt.is_done {
+    @best(rescue) == min(count, old @best(rescue) else count)
+  } else {
+    @best(rescue) == old @best(rescue)
+  }
+
   var record = @record(attempt.rescue)
   if record.scenes != seen { return false }
   record.scenes = attempt.scenes

@@ -2,11 +2,16 @@
 import ./family { habits_from }
 import ./game { Game }
 import ./habits { Habits }
-import ./needs { is_met, need_in }
-import ./situation { Situation, all_situations }
+import ./needs { is_met, is_right, need_in }
+import ./situation { Example, Situation, all_situations, every_situation_is_listed }
 
 // The situations in which these habits give the wrong care.
 pub fn blind_spots(habits: Habits) -> List<Situation> {
+  claim every situation: Situation {
+    result.has(situation) != is_right(Example { situation, care: habits.habit_for(situation).care })
+  }
+
+  proof every_situation_is_listed()
   all_situations.filter(situation => habits.habit_for(situation).care != need_in(situation).care)
 }
 

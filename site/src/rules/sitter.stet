@@ -27,8 +27,16 @@ fn sitters_care(rescue: Rescue, situation: Situation) -> Care {
   }
 }
 
+spec fn is_sitters_work(rescue: Rescue, memory: Memory) -> Bool {
+  is_sitters(0, memory) and memory.example.care == sitters_care(rescue, memory.example.situation)
+}
+
 // The sitter plays an ordinary game, without any make-believe, up to the bedtime of its last day.
 pub fn left_by_sitter(rescue: Rescue) -> Family {
+  claim result.memories.size == min(rescue.last_day, 4)
+  claim every own in result.memories { own.size > 0 }
+  claim every memory in result.memories[0] { is_sitters_work(rescue, memory) }
+
   var game = replay([])
   while game.day < rescue.last_day or game.phase != :bedtime {
     game.play(match game.phase {

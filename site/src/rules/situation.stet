@@ -51,6 +51,10 @@ fn list_situations() -> List<Situation> {
   }))
 }
 
+pub proof fn every_situation_is_listed() {
+  claim every situation: Situation { all_situations.has(situation) }
+}
+
 test "every situation is listed once" (situation: Situation) {
   expect all_situations.count(other => other == situation) == 1
 }
