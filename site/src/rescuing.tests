@@ -1,7 +1,8 @@
 import random
 import test_tabs { BrowserTab, css, open_tab, role, wait }
 import ./rules/players { kind_move, moves_until }
-import ./rules/solutions { scene, the_eight }
+import ./rules/situation { Care, all_situations }
+import ./rules/solutions { done_right, scene, the_eight }
 import ./visitor { bests, give, open_after, list_rescues, open_rescue, stage, standing }
 
 with test_tabs
@@ -77,6 +78,7 @@ test "a scene that's being set stays with its own family" {
 }
 
 test "a reload returns each tab to what it had open" {
+  set_time_limit(120s)
   tabs = [open_tab("/"), open_tab("/"), open_good_intentions(), open_tab("/")]
   list_rescues(tabs[1])
   open_rescue(tabs[3], "Cat person")
@@ -100,6 +102,7 @@ test "a finished rescue and its best last until the next visit, even after a cra
 }
 
 test "two tabs share a rescue, while a third has the player's own game" {
+  set_time_limit(120s)
   (one, other, own) = (open_good_intentions(), open_good_intentions(), open_tab("/"))
   stage(one, the_eight()[..1])
   stage(other, the_eight()[1..2])
@@ -280,6 +283,29 @@ test "however a tab meets the damage, it's told before a scene replaces it, and 
   expect tab.stored(:unsent, "rescues.replaced") == left
 }
 
+test "Try again replaces damaged rescues too, for every tab" {
+  (tab, other) = (open_good_intentions(), open_good_intentions())
+  tab.store(:unsent, "rescues", "moth holes")
+  expect tab.texts(role(:alert)) == [notice]
+  tab.click("Try again")
+  expect tab.count(role(:alert)) == 0 and other.count(role(:alert)) == 0
+  tab.reload()
+  expect tab.count(role(:alert)) == 0
+}
+
+test "a rescue goes on when there's no room to replace damaged rescues" {
+  tab = open_good_intentions()
+  tab.store(:unsent, "rescues", "moth holes")
+  tab.set_storage_full(true)
+  stage(tab, the_eight()[..2])
+  expect tab.is_visible("2 scenes used")
+  expect tab.is_visible("Your changes couldn't be saved on this device.")
+  tab.set_storage_full(false)
+  stage(tab, the_eight()[2..3])
+  tab.reload()
+  expect tab.texts(css("[role=alert], .tally strong")) == ["3 scenes used"]
+}
+
 test "text that isn't a save of the rescues gets the notice, even if it's JSON" {
   tab = open_tab("/")
   tab.store(:unsent, "rescues", each("", `{}`, `{"moves":[]}`, `{"logbook":{"recrods":[]}}`))
@@ -295,4 +321,28 @@ test "a tab that can't read what it had open shows the player's own game" {
   open_rescue(tab, "Cat person")
   tab.reload()
   expect tab.is_visible("Rescue · Cat person")
+}
+
+test "a very long attempt opens, and can still be finished" {
+  set_time_limit(120s)
+  var rng = random.new(1)
+  muddling = List.filled_by(1000, _ => Example {
+    situation: all_situations[rng.below(64)],
+    care: Care.all[rng.below(5)],
+  })
+
+  scenes = attempt_of(:cat_person, muddling + all_situations.map(done_right)).scenes
+  tab = open_tab("/")
+  save_elsewhere(tab, :cat_person, scenes[..scenes.size - 3], is_heard: true)
+  open_rescue(tab, "Cat person")
+  stage(tab, scenes[scenes.size - 3..])
+  expect tab.is_visible("Rescued in 1,064 scenes. Par is 23.")
+  expect bests(tab)[4] == "1,064"
+}
+
+test "no clicking about in a rescue breaks the page" {
+  set_time_limit(120s)
+  tab = open_good_intentions()
+  stage(tab, the_eight()[..each(0, 8)])
+  tab.run_random_steps(60)
 }

@@ -43,7 +43,7 @@ pub view RescueControls(attempt: Attempt) {
   }
   <div class="row">
     if showing.phase == :bedtime {
-      <span class="muted">"This is scene {attempt.scenes.size + 1}."</span>
+      <span class="muted">"This is scene {(attempt.scenes.size + 1).with_commas()}."</span>
     }
     <button class="end" on.click={rescuing.try_again()}>
       <Icon name={icons.rotate_ccw}/>"Try again"

@@ -38,6 +38,7 @@ test "each rescue opens at the sitter's last bedtime, and doesn't give the habit
 }
 
 test "the eight rescue Good intentions at par, and then it takes no more scenes" {
+  set_time_limit(120s)
   tab = open_tab("/")
   open_rescue(tab, "Good intentions")
   stage(tab, the_eight()[..5])

@@ -29,7 +29,7 @@ pub view RescueList() {
           </button>
           "best" => if entry.best is some(best) {
             <span class="best">
-              "{best} "
+              "{best.with_commas()} "
               if best <= entry.par { <span class="badge success">"Par"</span> }
             </span>
           } else {
