@@ -18,7 +18,8 @@ It's written in Stet, whose pages are experimental, and has only been tried in C
   to 5, and Enter to go on). Waiting 20 seconds is doing nothing too, unless *No hurry* is on. That
   clock stops in a dialog, in a rescue, in a hidden tab or over a damaged save, and doesn't start
   until you've made a move.
-- **Ask "Why?"** of any choice, or pick a habit in a sock's tree, to follow it back to you.
+- **Ask "Why?"** of any choice, or pick a habit in a sock's tree, to follow it back to you, or in a
+  rescue to the sitter.
 - A tree's frame is at least 300 pixels high, and shows the whole tree until you zoom in. When
   the keyboard reaches a habit that's out of the frame or under the zoom buttons, the tree moves to
   show it, at the same zoom.
@@ -75,6 +76,22 @@ long a game goes on.
 | Make-believe reaches every generation | Every sock remembers a scene once, with the situation and the care that you gave it, and as make-believe. |
 | The win is earned | It comes at the end of the first day on which none of the three caregivers made a mistake, and is never taken back. A day has six hours, each played once. A score counts those in which the care was right, and leaves out make-believe. The quilt calls that same function. |
 
+Of the rescues, it's proved that:
+
+- A family comes from `Game.play`, with at least one memory for each sock and no make-believe. Each
+  scene then goes through `Family.act_out`, as yours do, so the rules above on tracing, on learning
+  from the sock above and on identical histories hold of it too.
+- Every sock has the examples that it was left with, and then each scene, once and in order. Argyle's
+  memories count as the sitter's just when they came before your scenes.
+- A rescue is done just when Argyle, Bobbin and Tuft would each give the right care in every
+  situation. Until then every scene counts, and after that none changes anything.
+- A best is the number of some saved scenes that do get all three to 64. Those scenes are checked
+  whenever a best is shown, and if they don't finish the rescue there's no best.
+- `Logbook.keep`, which saves a scene or *Try again*, changes no other rescue and never makes a best
+  worse. Finishing makes the best the fewer of the old one and this attempt, and nothing else changes
+  it. It saves just when the rescue's saved scenes are the ones that the tab had seen.
+- No move is saved to your own game while that tab has a rescue open.
+
 It's also proved that:
 
 - One sock is adopted each morning until there are four, and what a sock needs never depends on the
@@ -86,17 +103,17 @@ It's also proved that:
 - While a round plays out, only the newest memories of the youngest socks are held back.
 - A replay plays each move once, in order. Catching up with another tab plays just the new ones.
 - `Save.add` adds a move just when the saved moves are the ones that the tab had seen, and never
-  removes one. Only three functions write to storage, for a move, *No hurry* and *Start over*, and
-  the last of those waits for a yes.
+  removes one. Only five functions write to storage, for a move, *No hurry*, a rescue, what a tab has
+  open and *Start over*, and the last of those waits for a yes.
 - `Game.play` never panics, unless it runs out of stack or of numbers for its days.
 
 ### Where the proofs stop
 
 They're about calls that return. Growing a tree is proved to end, but a day's moods are drawn again
-and again until they differ, and it's only tested that this ends. A view may still panic. The
-`require` on a trail's length, and the one that a sock has a memory when the page asks what it would
-do, are checked at run time. The claims on storage and *Start over* rest on Stet's experimental model
-of pages.
+and again until they differ, and it's only tested that this ends, and that a sitter gets to its
+last bedtime. A view or a rescue may still panic. The `require` on a trail's length, and the one that
+a sock has a memory when the page asks what it would do, are checked at run time. The claims on
+storage, *Start over* and an open rescue rest on Stet's experimental model of pages.
 
 No claim says what a view draws, or which values it passes to the rules. So these are only tested:
 
@@ -112,6 +129,12 @@ No claim says what a view draws, or which values it passes to the rules. So thes
 - That a damaged save gets its notice, and that only your own move or *Start over* replaces it.
 - That the habit which the keyboard has reached is in view.
 - That *No hurry* lasts, and that only a moment which timed out is said to have passed.
+- Each sitter's habit and days, the scores that a rescue shows, and that par is the fewest. A test
+  tries every shorter set of scenes that corrects the misleading memories.
+- That a rescue is saved through `Logbook.keep`, that your own game's moves and *Start over* leave
+  the rescues alone, and that a rescue offers no *Start over*.
+- That the sitter is named and drawn for the memories that count as the sitter's.
+- What each tab has open, the notice for damaged rescues, "Stage it" and the order on a phone.
 
 ## Saving
 
@@ -139,26 +162,33 @@ over* washes only your own game.
   that's behind on that rescue only brings it up to date. Each tab presses *Next* for itself.
 - Each tab has its own rescue, list or game open, and a reload returns to that.
 - If the saved rescues can't be read, they start afresh in every tab, even one that had them open.
-  The list and each rescue say so until your next scene replaces the save, whose text is then copied
-  to `rescues.replaced`. In a tab that hadn't heard, the first press only brings up the notice.
+  The bests go too. The list and each rescue say so until a scene or *Try again* replaces the save,
+  whose text is then copied to `rescues.replaced`. In a tab that hadn't heard, the first press only
+  brings up the notice.
 
 ### Accepted limits
 
 - A very long game is slow to load, since each round learns from the whole history. It takes under a
   second on day 60, and 8 seconds on day 365.
+- So is a very long attempt at a rescue, which takes under a second to open at 100 scenes, and 7
+  seconds at 1,000.
 - A crash may undo a recent change to *No hurry*.
 
 ## The code
 
 In site/src, `rules/` has no vars or views. Start with `learning.stet`, `family.stet` and
-`game.stet`. `session.stet` holds the game, `views/` has the panels and `art/` has the drawings.
+`game.stet`, and for the rescues `sitter.stet`, `attempt.stet` and `logbook.stet`. `session.stet` holds
+your game, `rescuing.stet` the open rescue, and `showing.stet` whichever family is on show. `views/`
+has the panels and `art/` has the drawings.
 
 A save is just the list of your moves, and is replayed on loading. So a change to the days or to the
 learning changes the games that people have saved. To catch that, `session.tests` loads a fixed save
-of 60 days from `golden/`, and checks every memory of every sock, with its reasons and sources.
+of 60 days from `golden/`, and checks every memory of every sock, with its reasons and sources. The
+rescues are saved as their scenes in the same way, so such a change would alter them and their pars.
 
 The page uses Stet's look, icons, dialogs, tabs, tooltips, shortcuts, data table, tree view and
 zoomable. Two were left where they might have fitted:
 
 - The decision tree is SVG and not a tree view, so that its whole shape and a lit path show at once.
-- The quilt isn't a data table, since it's a fixed picture with nothing to sort, search or page.
+- The quilt isn't a data table, since it's a fixed picture with nothing to sort, search or page. Nor
+  are the three bars that take its place in a rescue.
