@@ -78,9 +78,8 @@ long a game goes on.
 
 Of the rescues, it's proved that:
 
-- A family comes from `Game.play`, with at least one memory for each sock and no make-believe. Each
-  scene then goes through `Family.act_out`, as yours do, so the rules above on tracing, on learning
-  from the sock above and on identical histories hold of it too.
+- Each memory of a younger sock is what the sock above it chose, by the same learner as in your game,
+  and cites its examples in the same way.
 - Every sock has the examples that it was left with, and then each scene, once and in order. Argyle's
   memories count as the sitter's just when they came before your scenes.
 - A rescue is done just when Argyle, Bobbin and Tuft would each give the right care in every
