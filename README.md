@@ -18,8 +18,14 @@ It's written in Stet, whose pages are experimental, and has only been tried in C
   to 5, and Enter to go on). Waiting 20 seconds is doing nothing too, unless *No hurry* is on. That
   clock stops in a dialog, in a rescue, in a hidden tab or over a damaged save, and doesn't start
   until you've made a move.
-- **Ask "Why?"** of any choice, or pick a habit in a sock's tree, to follow it back to you, or in a
-  rescue to the sitter.
+- **From day 2, "Call the sitter"** whenever Argyle is waiting for your care. This sitter has no bad
+  habit, and gives the right care in that moment and the rest of the day's. You go straight to
+  make-believe, by way of the win's message if the day wins. The scenes, *Lights out* and tomorrow
+  are still yours. The button has no key, doesn't ask first, and isn't offered in a rescue.
+- The sitter's moments are named as the sitter's in Argyle's memories, "Why?" and the quilt, and the
+  win's message counts them apart from your own examples.
+- **Ask "Why?"** of any choice, or pick a habit in a sock's tree, to follow it back to you or the
+  sitter.
 - A tree's frame is at least 300 pixels high, and shows the whole tree until you zoom in. When
   the keyboard reaches a habit that's out of the frame or under the zoom buttons, the tree moves to
   show it, at the same zoom.
@@ -35,6 +41,12 @@ It's written in Stet, whose pages are experimental, and has only been tried in C
 
 The days are the same in every game, so you can race a friend. It can be won on day 5. The game is
 saved in your browser.
+
+These must always hold when you call the sitter:
+
+- The socks end the day with the habits and scores, and the win, that the right care in each
+  remaining moment would give them.
+- The moments that you've already played stay as they were.
 
 ### Rescues
 
