@@ -2,6 +2,7 @@
 import json { Json }
 import ./days { day_of, hours_in_day }
 import ./family { Family, Memory, Occasion, forgets_nothing, is_round }
+import ./needs { need_in }
 import ./scores { is_up_to, needs_met, was_let_down }
 import ./situation { Care, Example, Situation }
 
@@ -11,7 +12,7 @@ pub const pretends_a_night = 3
 
 pub type Phase = asking | watching | celebrating | bedtime | pretending | adopting
 
-pub type Move = care(Care) | pretend(Example) | go_on | sleep
+pub type Move = care(Care) | pretend(Example) | go_on | sleep | call_sitter
 pub Move is Json
 
 pub type Game {
@@ -60,26 +61,27 @@ pub fn catch_up(edit game: Game, seen: [Move], moves: [Move]) {
 }
 
 pub fn Game.allows(self, move: Move) -> Bool {
-  claim result == is_timely(move, @phase, @pretends_left)
+  claim result == is_timely(move, @day, @phase, @pretends_left)
 
   match move {
     :care(_) => @phase == :asking
+    :call_sitter => @phase == :asking and @day > 1
     :pretend(_) => @phase == :bedtime and @pretends_left > 0
     :sleep => @phase == :bedtime
     :go_on => @phase != :asking and @phase != :bedtime
   }
 }
 
-spec fn is_timely(move: Move, phase: Phase, pretends_left: Int) -> Bool {
+spec fn is_timely(move: Move, day: Int, phase: Phase, pretends_left: Int) -> Bool {
   match phase {
-    :asking => move is :care(_)
+    :asking => move is :care(_) or (move == :call_sitter and day >= 2)
     :bedtime => move == :sleep or (move is :pretend(_) and pretends_left > 0)
     :watching | :celebrating | :pretending | :adopting => move == :go_on
   }
 }
 
 pub fn Game.play(edit self, move: Move) {
-  spec counts = is_timely(move, old @phase, old @pretends_left)
+  spec counts = is_timely(move, old @day, old @phase, old @pretends_left)
 
   // A move that comes twice, or at the wrong time, changes nothing.
   claim if not counts { identical(self, old self) } else { @phase != old @phase }
@@ -153,6 +155,7 @@ pub fn Game.play(edit self, move: Move) {
     :pretend(example) => @pretend(example)
     :go_on => @go_on()
     :sleep => @start_next_day()
+    :call_sitter => @call_sitter()
   }
 }
 
@@ -175,6 +178,16 @@ fn Game.give(edit self, care: Care) {
   situations = @situations()
   @family.tend(Occasion { day: @day, hour: @hour }, situations, care)
   @phase = :watching
+}
+
+// The sitter takes this moment and the rest of today's, and stops at the win or at bedtime.
+fn Game.call_sitter(edit self) {
+  proved require @phase == :asking and @day >= 2
+
+  while @phase == :asking {
+    @give(need_in(@situations()[0]).care)
+    @go_on()
+  }
 }
 
 fn Game.pretend(edit self, example: Example) {

@@ -1,6 +1,6 @@
 import ./habits { Answer }
 import ./needs { is_met }
-import ./players { kind_move, moves_until, teaching_move }
+import ./players { absent_move, kind_move, moves_until, teaching_move }
 
 fn kind_game(day: Int, phase: Phase) -> Game { replay(moves_until(day, phase, kind_move)) }
 
@@ -100,4 +100,53 @@ test "catching up gives the same game as a replay" (
   var game = replay(seen)
   catch_up(edit game, seen, rounds(shared + theirs))
   expect game == replay(rounds(shared + theirs))
+}
+
+// The slow way to the end of a day, with two presses for each moment.
+fn finished_by_hand(take game: Game) -> Game {
+  while game.phase is :asking | :watching { game.play(kind_move(game)) }
+  game
+}
+
+fn expect_sitter_to_match_hand(game: Game) {
+  by_hand = finished_by_hand(game)
+  var sat = copy game
+  sat.play(:call_sitter)
+  expect sat.family == by_hand.family and sat.won_on == by_hand.won_on
+  expect (sat.day, sat.hour, sat.pretends_left) == (game.day, 5, 3) and sat.phase == by_hand.phase
+  for generation, own in game.family.memories {
+    expect sat.family.memories[generation].starts_with(own)
+  }
+}
+
+test "after any start, the sitter ends the day just as the right care would" (cares: [Care; 30]) {
+  var game = careless_game(cares[..6])
+  for care in cares[6..] {
+    while game.phase != :asking { game.play(kind_move(game)) }
+    expect_sitter_to_match_hand(game)
+    game.play(:care(care))
+  }
+}
+
+test "the sitter wins a winning day from any of its moments" {
+  var game = replay(moves_until(5, :asking, teaching_move))
+  for _ in 0..each(0..6) * 2 { game.play(kind_move(game)) }
+  expect_sitter_to_match_hand(game)
+  game.play(:call_sitter)
+  expect game.won_on == 5 and game.phase == :celebrating
+}
+
+test "the sitter alone wins on day 17, and only once" {
+  game = replay(moves_until(19, :bedtime, absent_move))
+  expect game.won_on == 17 and game.family == kind_game(19, :bedtime).family
+}
+
+test "the sitter only comes from day 2, while Argyle is waiting" {
+  var game = Game {}
+  for move in moves_until(6, :watching, teaching_move) {
+    var called = copy game
+    called.play(:call_sitter)
+    expect (called != game) == (game.day >= 2 and game.phase == :asking)
+    game.play(move)
+  }
 }

@@ -20,6 +20,11 @@ pub fn teaching_move(game: Game) -> Move {
   :pretend(Example { situation, care: need_in(situation).care })
 }
 
+// Calls the sitter whenever that's allowed, and is otherwise kind.
+pub fn absent_move(game: Game) -> Move {
+  if game.allows(:call_sitter) { :call_sitter } else { kind_move(game) }
+}
+
 // Presses the care buttons in turn, whatever the pet needs, and so grows a very wide tree.
 pub fn careless_move(game: Game) -> Move {
   if game.phase != :asking { return kind_move(game) }
