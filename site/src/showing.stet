@@ -36,7 +36,8 @@ pub live is_playing_out = @turns_hidden > 0
 
 // The generation is that of the sock who has this memory.
 pub fn is_from_sitter(generation: Int, memory: Memory) -> Bool {
-  rescuing.is_open and is_sitters(generation, memory)
+  if rescuing.is_open { return is_sitters(generation, memory) }
+  session.current.is_sitters(generation, memory)
 }
 
 fn without_last_turns(family: Family, count: Int) -> List<List<Memory>> {

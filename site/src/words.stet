@@ -36,9 +36,9 @@ pub fn deed_text(generation: Int, care: Care, by_sitter: Bool = false) -> Text {
   }
 }
 
-pub fn outcome_text(generation: Int, example: Example) -> Text {
+pub fn outcome_text(generation: Int, example: Example, by_sitter: Bool = false) -> Text {
   need = need_in(example.situation)
-  deed = "{deed_text(generation, example.care)}, who was {need.name}"
+  deed = "{deed_text(generation, example.care, by_sitter: by_sitter)}, who was {need.name}"
   if is_met(example) { "{deed}." } else { "{deed} and wanted {wish(need.care)}." }
 }
 

@@ -9,7 +9,7 @@ pub data Occasion { day: Int, hour: Int? }
 // How a sock came to do something. `examples_seen` is how long its own history was at the time.
 pub data Choice { habit: Habit, reasons: List<Answer>, examples_seen: Int }
 
-// Care that a sock received. There's no `choice` behind the care that the player gave.
+// Care that a sock received. There's no `choice` behind care from the player or the sitter.
 pub data Memory { example: Example, occasion: Occasion, choice: Choice? }
 
 pub type Family { pub readonly memories: List<List<Memory>> }
@@ -180,7 +180,7 @@ pub proof fn a_shared_scene_is_handed_down(family: Family, example: Example, gen
   }
 }
 
-// However far down the line a sock is, it only ever gets care that the player once gave.
+// However far down the line a sock is, it only ever gets care that the eldest was once given.
 pub proof fn it_all_goes_back_to_the_player(family: Family, generation: Int, at: Int) {
   require 0 <= generation < family.memories.size and 0 <= at < family.memories[generation].size
   claim any given in family.memories[0] {

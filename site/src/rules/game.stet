@@ -22,6 +22,7 @@ pub type Game {
   pub readonly hour: Int = 0,
   pub readonly pretends_left: Int = pretends_a_night,
   pub readonly won_on: Int? = none,
+  sitters_moments: Set<Occasion> = Set(),
 }
   claim 0 <= @hour < hours_in_day and 0 <= @pretends_left <= pretends_a_night
   // The youngest sock adopts each morning, until there are four.
@@ -172,6 +173,11 @@ pub fn Game.caregivers(self) -> [List<Memory>] {
   @family.memories[..min(@family.size(), full_family - 1)]
 }
 
+// The generation is that of the sock who has this memory.
+pub fn Game.is_sitters(self, generation: Int, memory: Memory) -> Bool {
+  generation == 0 and @sitters_moments.has(memory.occasion)
+}
+
 fn Game.give(edit self, care: Care) {
   proved require @phase == :asking
 
@@ -186,6 +192,7 @@ fn Game.call_sitter(edit self) {
 
   while @phase == :asking {
     @give(need_in(@situations()[0]).care)
+    @sitters_moments.add(Occasion { day: @day, hour: @hour })
     @go_on()
   }
 }

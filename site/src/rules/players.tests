@@ -25,6 +25,11 @@ pub fn absent_move(game: Game) -> Move {
   if game.allows(:call_sitter) { :call_sitter } else { kind_move(game) }
 }
 
+// The player does nothing at the first two moments of day 2, and leaves the rest to the sitter.
+pub fn half_day_out() -> List<Move> {
+  moves_until(2, :asking, kind_move) + [:care(:nothing), :go_on, :care(:nothing), :go_on, :call_sitter]
+}
+
 // Presses the care buttons in turn, whatever the pet needs, and so grows a very wide tree.
 pub fn careless_move(game: Game) -> Move {
   if game.phase != :asking { return kind_move(game) }

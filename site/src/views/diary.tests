@@ -1,5 +1,5 @@
 import test_tabs { css, open_tab, wait }
-import ../rules/players { kind_move, moves_until }
+import ../rules/players { half_day_out, kind_move, moves_until }
 import ../visitor { give, open_after, open_rescue }
 
 with test_tabs
@@ -52,4 +52,21 @@ test "in a rescue, Argyle's days were the sitter's and its scenes are the player
   deeds = tab.texts(css(".deed"))
   expect deeds.size == 19 and deeds[0] == "You did nothing for Argyle"
   expect deeds[1..].all(deed => deed.starts_with("The sitter "))
+}
+
+test "in the player's own game, only the moments that the sitter took are the sitter's" {
+  tab = open_after(half_day_out())
+  give(tab, ["Cuddle"])
+  tab.click("Lights out")
+  tab.click("Start the day")
+  give(tab, ["Feed", "Feed", "Feed"])
+  tab.click("16 memories")
+  deeds = tab.texts(css(".deed")).reversed()
+  expect deeds.map(deed => Text(deed.words().list()[0]))
+    == List.filled(8, Text("You")) + List.filled(4, Text("The")) + List.filled(4, Text("You"))
+
+  tab.click("Close")
+  tab.click("Bobbin")
+  tab.click("10 memories")
+  expect tab.texts(css(".deed")).count(deed => deed.starts_with("Argyle ")) == 10
 }

@@ -28,12 +28,14 @@ pub view Adoption() {
 }
 
 pub view Celebration() {
-  yours = showing.memories[0].size
+  sitters = showing.memories[0].count(memory => showing.is_from_sitter(0, memory))
+  yours = showing.memories[0].size - sitters
+  sitters_share: Text = if sitters > 0 { " the sitter set {sitters}," } else { "" }
   theirs = showing.memories[1..].sum(own => own.size)
 
   <Prompt
     title="Three generations got through the day!"
-    detail="It took {session.current.day} days. You set {yours} examples, and they handed down {theirs} more."
+    detail="It took {session.current.day} days. You set {yours} examples,{sitters_share} and they handed down {theirs} more."
   />
   if last_quirk(session.current) is some(quirk) {
     <Heirloom quirk={quirk}/>

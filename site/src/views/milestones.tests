@@ -1,7 +1,7 @@
 import test_tabs { css }
 import ../rules/family { choose }
 import ../rules/game { replay }
-import ../rules/players { moves_until, teaching_move }
+import ../rules/players { absent_move, moves_until, teaching_move }
 import ../rules/situation { Situation }
 import ../visitor { open_after }
 import ../words { habit_text }
@@ -30,4 +30,12 @@ test "a perfect day is celebrated, and then the game goes on" {
   tab.click("Lights out")
   expect tab.texts(css(".goal")) == ["They first got through a whole day on day 5."]
   expect tab.texts(css(".clock")) == ["Day 6 · Sunrise"]
+}
+
+test "the win counts the sitter's examples apart from the player's" {
+  tab = open_after(moves_until(17, :celebrating, absent_move))
+
+  // The player had the first day and the sitter the other 16. The younger socks had 16, 15 and 14.
+  expect tab.texts(css(".prompt p"))
+    == ["It took 17 days. You set 6 examples, the sitter set 96, and they handed down 270 more."]
 }

@@ -1,7 +1,8 @@
 .goal { margin: -.4rem 0 .6rem; color: var(--muted-foreground); font-size: .9rem }
 ul { display: grid; gap: 4px; margin: 0; padding: 0; list-style: none }
 li { display: grid; grid-template-columns: 7.4rem repeat(6, minmax(0, 1fr)) 1.8rem; align-items: center; gap: 4px; margin: 0 }
-.pair { font-size: .87rem; white-space: nowrap }
+.pair { font-size: .87rem; line-height: 1.2 }
+.pair > * { white-space: nowrap }
 .score { font-weight: 700; font-variant-numeric: tabular-nums; text-align: end }
 
 .square { display: block; height: 2.15rem; min-height: 0; padding: 0; border-radius: .4rem; --prop-size: 1.5rem }

@@ -42,7 +42,9 @@ view QuiltRow(generation: Int, memories: [Memory]) {
   today = daytime(memories, session.current.day)
 
   <li>
-    <span class="pair"><strong>{caregiver_of(generation)}</strong>" → {name_of(generation)}"</span>
+    <span class="pair">
+      <strong>{carers(generation, today)}</strong>" "<span>"→ {name_of(generation)}"</span>
+    </span>
     for hour in 0..hours_in_day {
       if today.get(hour) is some(memory) {
         <Square generation={generation} hour={hour} memory={memory}/>
@@ -54,8 +56,15 @@ view QuiltRow(generation: Int, memories: [Memory]) {
   </li>
 }
 
+fn carers(generation: Int, today: [Memory]) -> Text {
+  from_sitter = today.count(memory => showing.is_from_sitter(generation, memory))
+  if from_sitter == 0 { return caregiver_of(generation) }
+  if from_sitter == today.size { "Sitter" } else { "You and sitter" }
+}
+
 view Square(generation: Int, hour: Int, memory: Memory) {
-  label = "{hour_names[hour]}: {outcome_text(generation, memory.example)}"
+  by_sitter = showing.is_from_sitter(generation, memory)
+  label = "{hour_names[hour]}: {outcome_text(generation, memory.example, by_sitter: by_sitter)}"
 
   if generation == 0 {
     <span class="square" role="img" tabindex="0" aria-label={label} data-tip={label}>

@@ -1,5 +1,5 @@
 import test_tabs { css, open_tab, role, wait }
-import ../rules/players { kind_move, moves_until }
+import ../rules/players { absent_move, half_day_out, kind_move, moves_until }
 import ../visitor { give, open_after }
 
 with test_tabs
@@ -49,4 +49,17 @@ test "the keyboard can find out what one of the player's own squares means" {
   wait(1s)
   expect tab.texts(role(:tooltip))
     == ["Sunrise: You played with Argyle, who was hungry and wanted food."]
+}
+
+test "the quilt says who looked after Argyle, by the day and by the square" {
+  tab = open_after(half_day_out())
+  expect tab.texts(css(".pair")) == ["You and sitter → Argyle", "Argyle → Bobbin"]
+  expect tab.count(css(".square[aria-label*=': You ']")) == 2
+  expect tab.count(css(".square[aria-label*=': The sitter ']")) == 4
+  expect tab.count(css(".square[aria-label*=': Argyle ']")) == 6
+
+  tab.click("Lights out")
+  expect tab.texts(css(".pair"))[0] == "You → Argyle"
+  expect open_after(moves_until(2, :bedtime, absent_move)).texts(css(".pair"))[0]
+    == "Sitter → Argyle"
 }

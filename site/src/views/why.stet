@@ -5,10 +5,8 @@ import ../art/snapshot { Snapshot }
 import ../art/sock { Portrait }
 import ../cast { character, name_of }
 import ../inquiry { Inquiry }
-import ../rescuing
 import ../rules/family { Memory }
 import ../rules/lineage { finish_trail, most_like, sources_of }
-import ../showing
 import ../words { deed_text, habit_text, occasion_text, situation_text }
 import ./popup { Popup }
 import ./stage_it { StageIt }
@@ -20,7 +18,7 @@ pub view Why(asked: Inquiry) {
   live trail = finish_trail(asked.memories, asked.generation, @begun)
 
   name = name_of(asked.generation)
-  origin = if rescuing.is_open { "the sitter, or to you" } else { "you" }
+  origin = if asked.sitters_moments.is_empty() { "you" } else { "the sitter, or to you" }
 
   <Popup title="Where did {name} get that idea?" on.close={inquiry.close()}>
     <p class="belief">
@@ -28,10 +26,12 @@ pub view Why(asked: Inquiry) {
       <q>"{habit_text(asked.reasons, asked.habit.care)}."</q>
     </p>
     <ol class="strip">
-      if asked.deed is some(deed) { <Frame generation={asked.generation + 1} memory={deed}/> }
+      if asked.deed is some(deed) {
+        <Frame asked={asked} generation={asked.generation + 1} memory={deed}/>
+      }
       for step, at in @trail key step {
         generation = asked.generation - step
-        <Frame generation={generation} memory={asked.memories[generation][at]}/>
+        <Frame asked={asked} generation={generation} memory={asked.memories[generation][at]}/>
       }
     </ol>
     <h3>"{name} learned this from {asked.habit.sources.size.with_noun("example", "examples")}"</h3>
@@ -53,8 +53,8 @@ pub view Why(asked: Inquiry) {
   </Popup>
 }
 
-view Frame(generation: Int, memory: Memory) {
-  by_sitter = showing.is_from_sitter(generation, memory)
+view Frame(asked: Inquiry, generation: Int, memory: Memory) {
+  by_sitter = asked.is_from_sitter(generation, memory)
   deed = deed_text(generation, memory.example.care, by_sitter: by_sitter)
 
   <li class.is-yours={generation == 0 and not by_sitter} class.is-sitters={by_sitter}>
@@ -79,7 +79,7 @@ fn source_item(asked: Inquiry, trail: [Int], open_ids: [Text]) -> tree_view.Item
   generation = asked.generation + 1 - trail.size
   memory = end_of(asked, trail)
   shown_sources: List<Int> = if open_ids.has(id_of(trail)) { sources_of(memory) } else { [] }
-  by_sitter = showing.is_from_sitter(generation, memory)
+  by_sitter = asked.is_from_sitter(generation, memory)
   deed = deed_text(generation, memory.example.care, by_sitter: by_sitter)
   tree_view.Item {
     id: id_of(trail),

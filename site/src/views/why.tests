@@ -1,6 +1,6 @@
 import test_tabs { css, open_tab, role, wait }
 import ../rules/game { replay }
-import ../rules/players { kind_move, moves_until }
+import ../rules/players { absent_move, kind_move, moves_until }
 import ../rules/solutions { scene }
 import ../visitor { give, open_after, open_rescue, stage }
 import ../words { habit_text, occasion_text, situation_text }
@@ -17,6 +17,7 @@ test "Argyle's first mistake is traced to the meals that the cat came to" {
 
   // The third example is the breakfast that Argyle had a moment ago.
   expect tab.is_visible("Argyle learned this from 3 examples")
+  expect tab.is_visible("Pick one to follow it back to you.")
   tab.click(css("[role=treeitem]", showing: "Day 1, evening"))
   expect tab.texts(css(".strip small")) == ["Day 2, sunrise", "Day 1, evening"]
   expect tab.texts(css(".strip span")) == ["Crying, cat", "Fidgeting, rumbling, dark, cat"]
@@ -139,4 +140,21 @@ test "in a rescue, one of Tuft's habits leads back to the player, and another to
   tab.click("Why memory 6?")
   expect tab.texts(css(".strip strong"))
     == ["Bobbin tucked Tuft in", "Argyle tucked Bobbin in", "The sitter tucked Argyle in"]
+}
+
+test "in the player's own game, a trace tells the sitter from the player, even once it's washed" {
+  tab = open_after(moves_until(2, :bedtime, absent_move))
+  tab.click("Sunrise: Argyle fed Bobbin, who was lonely and wanted a cuddle.")
+  if each(false, true) {
+    other = open_tab("/")
+    other.click("Start over")
+    other.click("Wash them")
+  }
+
+  expect tab.is_visible("Pick one to follow it back to the sitter, or to you.")
+  expect tab.texts(css(".strip strong")) == ["Argyle fed Bobbin", "You fed Argyle"]
+  expect tab.count(css(".is-yours .mitten")) == 1 and tab.count(css(".glove")) == 0
+  tab.click(css("[role=treeitem]", showing: "Day 2, sunrise: The sitter fed Argyle"))
+  expect tab.texts(css(".strip strong")) == ["Argyle fed Bobbin", "The sitter fed Argyle"]
+  expect tab.count(css(".is-sitters .glove")) == 1 and tab.count(css(".strip .mitten")) == 0
 }
