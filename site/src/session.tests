@@ -197,6 +197,7 @@ test "wherever a tab was left, its next press only brings it up to date" with te
   (day, phase, press) = each(
     (2, Phase.adopting, "Start the day"),
     (2, Phase.asking, "Feed"),
+    (2, Phase.asking, "Call the sitter"),
     (2, Phase.watching, "Next"),
     (2, Phase.bedtime, "Feed"),
     (2, Phase.bedtime, "Lights out"),

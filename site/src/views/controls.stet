@@ -27,8 +27,18 @@ pub view Controls(is_paused: Bool) {
         :bedtime => <Bedtime/>
         :celebrating => <Celebration/>
       }
+      if session.current.allows(:call_sitter) { <CallSitter/> }
     }
     if session.current.phase == :asking { <Patience is_paused={is_paused}/> }
+  </div>
+}
+
+// This is below the cares and Next is above them, so a double click on Next can't give a day away.
+view CallSitter() {
+  <div class="row">
+    <button on.click={session.play(:call_sitter)}>
+      <Icon name={icons.phone}/>"Call the sitter"
+    </button>
   </div>
 }
 
