@@ -26,7 +26,14 @@ pub live is_open = @current is not none or @diary_generation is not none
 pub fn ask_about_habit(generation: Int, habit: Habit, reasons: [Answer], deed: Memory? = none) {
   from_sitter = showing.memories[0].filter(memory => showing.is_from_sitter(0, memory))
   sitters_moments = Set.of(from_sitter.map(memory => memory.occasion))
-  @current = Inquiry { memories: showing.memories, sitters_moments, generation, habit, reasons, deed }
+  @current = Inquiry {
+    memories: showing.memories,
+    sitters_moments,
+    generation,
+    habit,
+    reasons,
+    deed,
+  }
 }
 
 // The generation is that of the sock who has this memory.

@@ -2,7 +2,7 @@
 import json { Json }
 import ./days { day_of, hours_in_day }
 import ./family { Family, Memory, Occasion, forgets_nothing, is_round }
-import ./needs { need_in }
+import ./needs { is_right, need_in }
 import ./scores { is_up_to, needs_met, was_let_down }
 import ./situation { Care, Example, Situation }
 
@@ -31,10 +31,48 @@ pub type Game {
   claim if @phase is :celebrating | :bedtime | :pretending { @hour == 5 }
   // No hour of the day is skipped or played twice.
   claim every own in @family.memories { is_up_to(own, @day, hours_played(@phase, @hour)) }
+  // No moment is the sitter's before it has been played.
+  claim every occasion in @sitters_moments {
+    is_played(occasion, @day, hours_played(@phase, @hour))
+  }
   claim every method { forgets_nothing(old @family.memories, @family.memories) }
 
 spec fn hours_played(phase: Phase, hour: Int) -> Int {
   if phase is :adopting | :asking { hour } else { hour + 1 }
+}
+
+spec fn is_played(occasion: Occasion, day: Int, hours: Int) -> Bool {
+  hour = occasion.hour else return false
+  occasion.day < day or (occasion.day == day and hour < hours)
+}
+
+// Each sock gains just one memory for each hour in `from..to`, in the situation that it had then.
+// Argyle's is of the right care, and each caregiver goes by all that it had received by that hour.
+spec fn is_sitting(
+  before: [List<Memory>],
+  after: [List<Memory>],
+  day: Int,
+  from: Int,
+  to: Int,
+) -> Bool {
+  after.size == before.size and every generation, own in after {
+    own.size == before[generation].size + to - from
+      and every at in before[generation].size..own.size {
+        hour = from + at - before[generation].size
+        own[at].occasion.day == day
+          and own[at].occasion.hour == hour
+          and own[at].example.situation == day_of(day, generation)[hour]
+          and if generation == 0 {
+            is_right(own[at].example)
+          } else {
+            own[at].choice?.examples_seen == before[generation - 1].size + hour - from + 1
+          }
+      }
+  }
+}
+
+spec fn is_faultless(memories: [List<Memory>], day: Int) -> Bool {
+  memories.size == 4 and every generation in 1..4 { needs_met(memories[generation], day) == 6 }
 }
 
 pub fn replay(moves: [Move]) -> Game {
@@ -114,6 +152,19 @@ pub fn Game.play(edit self, move: Move) {
       and @phase == :pretending
   }
 
+  // The sitter plays each moment that's left of today, and stops before the first scene.
+  spec is_sat = counts and move == :call_sitter
+  claim if is_sat {
+    is_sitting(old @family.memories, @family.memories, @day, old @hour, 6)
+      and @phase is :bedtime | :celebrating
+  }
+
+  // The sitter is never given the player's care, nor the player the sitter's.
+  claim every at, memory in @family.memories[0] {
+    @is_sitters(0, memory)
+      == if at < old @family.memories[0].size { (old self).is_sitters(0, memory) } else { is_sat }
+  }
+
   // Going on and sleeping add no memories, and a sock that's adopted has none.
   claim if move is :go_on | :sleep {
     @family.memories == old @family.memories or @family.memories == old @family.memories + [[]]
@@ -132,15 +183,18 @@ pub fn Game.play(edit self, move: Move) {
     }
 
   // The game is won just when a day ends on which three tiny caregivers met six needs each.
-  spec is_judged = move == :go_on
-    and old @phase == :watching
-    and old @hour == 5
+  spec is_judged = (is_sat or (move == :go_on and old @phase == :watching and old @hour == 5))
     and old @day >= 4
     and old @won_on is none
-  spec wins = is_judged
-    and every generation in 1..4 { needs_met(old @family.memories[generation], old @day) == 6 }
-  claim if wins { @won_on == @day } else { @won_on == old @won_on }
-  claim if counts { (@phase == :celebrating) == wins }
+  claim if is_judged and is_faultless(@family.memories, @day) {
+    @won_on == @day
+  } else {
+    @won_on == old @won_on
+  }
+
+  claim if counts {
+    (@phase == :celebrating) == (is_judged and is_faultless(@family.memories, @day))
+  }
 
   // Nobody wins on a day when a tiny caregiver got something wrong, or is denied a faultless one.
   claim if is_judged {
@@ -157,6 +211,16 @@ pub fn Game.play(edit self, move: Move) {
     :go_on => @go_on()
     :sleep => @start_next_day()
     :call_sitter => @call_sitter()
+  }
+
+  proof full_marks_mean_no_letdown(self)
+}
+
+proof fn full_marks_mean_no_letdown(game: Game) {
+  claim every own in game.family.memories {
+    if game.phase is :celebrating | :bedtime {
+      (needs_met(own, game.day) == 6) != was_let_down(own, game.day)
+    }
   }
 }
 
@@ -189,8 +253,41 @@ fn Game.give(edit self, care: Care) {
 // The sitter takes this moment and the rest of today's, and stops at the win or at bedtime.
 fn Game.call_sitter(edit self) {
   proved require @phase == :asking and @day >= 2
+  claim @day == old @day and @pretends_left == old @pretends_left
+  claim is_sitting(old @family.memories, @family.memories, @day, old @hour, 6)
+  claim if old @won_on is none and is_faultless(@family.memories, @day) {
+    @phase == :celebrating and @won_on == @day
+  } else {
+    @phase == :bedtime and @won_on == old @won_on
+  }
+
+  claim every occasion: Occasion {
+    @sitters_moments.has(occasion)
+      == ((old @sitters_moments).has(occasion)
+        or (is_played(occasion, @day, 6) and not is_played(occasion, @day, old @hour)))
+  }
 
   while @phase == :asking {
+    invariant @day == old @day and @pretends_left == old @pretends_left and old @hour <= @hour
+    invariant @phase is :asking | :celebrating | :bedtime
+    invariant forgets_nothing(old @family.memories, @family.memories)
+    invariant is_sitting(
+      old @family.memories,
+      @family.memories,
+      @day,
+      old @hour,
+      hours_played(@phase, @hour),
+    )
+    invariant (@phase == :celebrating)
+      == (@phase != :asking and old @won_on is none and is_faultless(@family.memories, @day))
+    invariant @won_on == if @phase == :celebrating { some(@day) } else { old @won_on }
+    invariant every occasion: Occasion {
+      @sitters_moments.has(occasion)
+        == ((old @sitters_moments).has(occasion)
+          or (is_played(occasion, @day, hours_played(@phase, @hour))
+            and not is_played(occasion, @day, old @hour)))
+    }
+
     @give(need_in(@situations()[0]).care)
     @sitters_moments.add(Occasion { day: @day, hour: @hour })
     @go_on()

@@ -27,7 +27,8 @@ pub fn absent_move(game: Game) -> Move {
 
 // The player does nothing at the first two moments of day 2, and leaves the rest to the sitter.
 pub fn half_day_out() -> List<Move> {
-  moves_until(2, :asking, kind_move) + [:care(:nothing), :go_on, :care(:nothing), :go_on, :call_sitter]
+  moves_until(2, :asking, kind_move)
+    + [:care(:nothing), :go_on, :care(:nothing), :go_on, :call_sitter]
 }
 
 // Presses the care buttons in turn, whatever the pet needs, and so grows a very wide tree.
