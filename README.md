@@ -79,14 +79,16 @@ long a game goes on.
 
 | Rule | What's proved |
 |-|-|
-| Every choice can be traced to examples that the caregiver received | The reasons that are kept with a choice are the answers on its way down the caregiver's tree. They're true of its situation, and none is left out. It cites just those of the caregiver's examples that fit the reasons and hadn't been replaced, once each. There's at least one, and all show that same care. So no sock gets a kind of care that you never gave. |
-| Doing nothing is an example too | Each round adds exactly one memory to every sock, whatever was done. It has that day, that hour and the sock's own situation at that hour, and Argyle's has the care that you chose. |
+| Every choice can be traced to examples that the caregiver received | The reasons that are kept with a choice are the answers on its way down the caregiver's tree. They're true of its situation, and none is left out. It cites just those of the caregiver's examples that fit the reasons and hadn't been replaced, once each. There's at least one, and all show that same care. So no sock gets a kind of care that neither you nor the sitter gave. |
+| Doing nothing is an example too | Each round adds exactly one memory to every sock, whatever was done. It has that day, that hour and the sock's own situation at that hour, and Argyle's has the care that you chose, unless the sitter took that moment. |
 | Each sock learns only from the one directly above it | An adopted sock starts with no memories. Each that it gains is what the sock above it chose, by a tree grown from all of that sock's memories and nothing else. |
 | Identical histories give identical habits | Two socks with the same examples in the same order have the same tree, and make the same choices for the same reasons, whoever gave those examples and whenever. |
 | Nothing is forgotten or made up | No move removes a sock, or removes or changes a memory. Going on and sleeping add no memories, and a move at the wrong time changes nothing. |
 | A sock can be corrected | In a situation that it has been in, it does what was last done for it there. |
 | Make-believe reaches every generation | Every sock remembers a scene once, with the situation and the care that you gave it, and as make-believe. |
-| The win is earned | It comes at the end of the first day on which none of the three caregivers made a mistake, and is never taken back. A day has six hours, each played once. A score counts those in which the care was right, and leaves out make-believe. The quilt calls that same function. |
+| The sitter gives the right care for the rest of the day | A call counts just when Argyle is waiting, from day 2. Each sock gains one memory for that hour and each later one, in its own situation at that hour. Argyle's are of the right care, and each caregiver goes by all that it had received by then. It's then the win or bedtime, on the same day and with no scene used up. |
+| The moments that you played stay yours | A call changes no earlier memory. One of Argyle's memories counts as the sitter's just when a call added it, and no move changes whose it is. |
+| The win is earned | It comes at the end of the first day on which none of the three caregivers made a mistake, whether you or the sitter ended it, and is never taken back. A day has six hours, each played once. A score counts those in which the care was right, and leaves out make-believe. The quilt calls that same function. |
 
 Of the rescues, it's proved that:
 
@@ -107,7 +109,8 @@ It's also proved that:
 
 - One sock is adopted each morning until there are four, and what a sock needs never depends on the
   cat.
-- A trail for "Why?" that's begun along cited examples is finished along them, all the way to you.
+- A trail for "Why?" that's begun along cited examples is finished along them, all the way to you or
+  the sitter.
 - A habit in the laid-out tree is the one that the sock uses wherever the answers above it are true,
   and those answers are its reasons. Every situation leads to one.
 - Each night has three scenes, and only acting one out uses it up.
@@ -135,6 +138,8 @@ No claim says what a view draws, or which values it passes to the rules. So thes
   That choice is compared with a plain learner.
 - The days' events, and that a family can still win after four bad days.
 - The 20-second clock and the keys.
+- When and where "Call the sitter" is drawn, and what a double click does. Tests also compare a
+  day that the sitter ends with one that's ended by hand, memory for memory.
 - That a move is saved through `Save.add`, and that catching up gives the same game as a replay.
 - That an old save still gives the same family.
 - That a damaged save gets its notice, and that only your own move or *Start over* replaces it.
@@ -157,6 +162,8 @@ No claim says what a view draws, or which values it passes to the rules. So thes
 - *No hurry* is remembered between visits, and shared by tabs.
 - A save from the first release is read until the next move, and is then left as it was. That's the
   game that a rollback would show.
+- A call to the sitter is saved as one move. A release from before that button can't read such a
+  save, so after a rollback, or in a tab that's still on that release, it counts as damaged.
 - If the game's save can't be read, every tab that shows the game says so above the stage, until
   your own move or *Start over* has replaced it. The first release's save counts only while there's
   no newer one.
