@@ -74,12 +74,12 @@ These must always hold:
 
 ## Its rules, and what's proved
 
-The rules on moves are proved of `Game.play`, which the page calls for every move, and hold however
-long a game goes on.
+These rules are proved of every move in your own game, however long it goes on. What the page draws,
+and what the browser keeps, are only tested: see "Where the proofs stop".
 
 | Rule | What's proved |
 |-|-|
-| Every choice can be traced to examples that the caregiver received | The reasons that are kept with a choice are the answers on its way down the caregiver's tree. They're true of its situation, and none is left out. It cites just those of the caregiver's examples that fit the reasons and hadn't been replaced, once each. There's at least one, and all show that same care. So no sock gets a kind of care that neither you nor the sitter gave. |
+| Every choice can be traced to examples that the caregiver received | A choice's reasons are all the answers on its way down the caregiver's tree, and they're true of its situation. The choice cites just those of the caregiver's examples that fit the reasons and hadn't been replaced, once each. There's at least one, and all show the care that was chosen. So no sock gets a kind of care that neither you nor the sitter gave. |
 | Doing nothing is an example too | Each round adds exactly one memory to every sock, whatever was done. It has that day, that hour and the sock's own situation at that hour, and Argyle's has the care that you chose, unless the sitter took that moment. |
 | Each sock learns only from the one directly above it | An adopted sock starts with no memories. Each that it gains is what the sock above it chose, by a tree grown from all of that sock's memories and nothing else. |
 | Identical histories give identical habits | Two socks with the same examples in the same order have the same tree, and make the same choices for the same reasons, whoever gave those examples and whenever. |
@@ -88,7 +88,7 @@ long a game goes on.
 | Make-believe reaches every generation | Every sock remembers a scene once, with the situation and the care that you gave it, and as make-believe. |
 | The sitter gives the right care for the rest of the day | A call counts just when Argyle is waiting, from day 2. Each sock gains one memory for that hour and each later one, in its own situation at that hour. Argyle's are of the right care, and each caregiver goes by all that it had received by then. It's then the win or bedtime, on the same day and with no scene used up. |
 | The moments that you played stay yours | A call changes no earlier memory. One of Argyle's memories counts as the sitter's just when a call added it, and no move changes whose it is. |
-| The win is earned | It comes at the end of the first day on which none of the three caregivers made a mistake, whether you or the sitter ended it, and is never taken back. A day has six hours, each played once. A score counts those in which the care was right, and leaves out make-believe. The quilt calls that same function. |
+| The win is earned | It comes at the end of the first day on which none of the three caregivers made a mistake, whether you or the sitter ended it, and is never taken back. A day has six hours, each played once. A score counts those in which the care was right, and leaves out make-believe. |
 
 Of the rescues, it's proved that:
 
@@ -100,36 +100,43 @@ Of the rescues, it's proved that:
   situation. Until then every scene counts, and after that none changes anything.
 - A best is the number of some saved scenes that do get all three to 64. Those scenes are checked
   whenever a best is shown, and if they don't finish the rescue there's no best.
-- `Logbook.keep`, which saves a scene or *Try again*, changes no other rescue and never makes a best
-  worse. Finishing makes the best the fewer of the old one and this attempt, and nothing else changes
-  it. It saves just when the rescue's saved scenes are the ones that the tab had seen.
+- Adding a scene or *Try again* to the save changes no other rescue, and never makes a best worse.
+  Finishing makes the best the fewer of the old one and this attempt, and nothing else changes it.
+  Either is added just when the save has the scenes that the tab had seen.
 - No move is saved to your own game while that tab has a rescue open.
 
 It's also proved that:
 
 - One sock is adopted each morning until there are four, and what a sock needs never depends on the
   cat.
-- A trail for "Why?" that's begun along cited examples is finished along them, all the way to you or
+- From an example that a choice cites, "Why?" follows only cited examples, all the way back to you or
   the sitter.
-- A habit in the laid-out tree is the one that the sock uses wherever the answers above it are true,
-  and those answers are its reasons. Every situation leads to one.
-- Each night has three scenes, and only acting one out uses it up.
+- When a tree is laid out for drawing, each habit is the one that the sock uses wherever the answers
+  above it are true, and those answers are its reasons. Every situation leads to one.
+- Each night from the second has three scenes, and only acting one out uses it up.
 - While a round plays out, only the newest memories of the youngest socks are held back.
-- A replay plays each move once, in order. Catching up with another tab plays just the new ones.
-- `Save.add` adds a move just when the saved moves are the ones that the tab had seen, and never
-  removes one. Only five functions write to storage, for a move, *No hurry*, a rescue, what a tab has
-  open and *Start over*, and the last of those waits for a yes.
-- `Game.play` never panics, unless it runs out of stack or of numbers for its days.
+- Loading your game plays each saved move once, in order. Catching up with that game in another tab
+  plays just the new ones.
+- A move is added to the save just when the save has the moves that the tab had seen, and adding one
+  never removes another.
+- Only five things write to storage: a move, *No hurry*, a rescue, what a tab has open and *Start
+  over*. *Start over* waits for a yes.
+- The rules never crash on a move in your own game, unless they run out of stack or of numbers for
+  the days.
 
 ### Where the proofs stop
 
-They're about calls that return. Growing a tree is proved to end, but a day's moods are drawn again
-and again until they differ, and it's only tested that this ends, and that a sitter gets to its
-last bedtime. A view or a rescue may still panic. The `require` on a trail's length, and the one that
-a sock has a memory when the page asks what it would do, are checked at run time. The claims on
-storage, *Start over* and an open rescue rest on Stet's experimental model of pages.
+**It isn't proved that a move, a scene or a best is still there after a reload.** The proofs about
+saves cover a tab's own copy of the save. That this copy is up to date, and that the browser keeps it,
+are only tested. REVIEWS.md has a case where both fail, after storage has been full.
 
-No claim says what a view draws, or which values it passes to the rules. So these are only tested:
+Growing a tree is proved to finish. It's only tested that picking a day's moods does, and that a
+sitter gets through its days. Drawing the page or playing a rescue could still crash. Two things are
+checked on every call instead of proved: that "Why?" begins with a trail of a possible length, and
+that a sock has a memory when the page asks what it would do. The proofs of what writes to storage,
+and when, rest on Stet's experimental model of pages.
+
+No proof says what the page draws, or which values it passes to the rules. So these are only tested:
 
 - That the stage shows the situation that gets recorded, and a scene's controls set what they say.
 - Everything else that's drawn or written, including the trees, the traces, the scores, the words
@@ -140,15 +147,16 @@ No claim says what a view draws, or which values it passes to the rules. So thes
 - The 20-second clock and the keys.
 - When and where "Call the sitter" is drawn, and what a double click does. Tests also compare a
   day that the sitter ends with one that's ended by hand, memory for memory.
-- That a move is saved through `Save.add`, and that catching up gives the same game as a replay.
+- That each move, scene and *Try again* is saved by the proved rules above.
+- That catching up with another tab gives the same game or rescue as a reload.
 - That an old save still gives the same family.
 - That a damaged save gets its notice, and that only your own move or *Start over* replaces it.
 - That the habit which the keyboard has reached is in view.
 - That *No hurry* lasts, and that only a moment which timed out is said to have passed.
 - Each sitter's habit and days, the scores that a rescue shows, and that par is the fewest. A test
   tries every shorter set of scenes that corrects the misleading memories.
-- That a rescue is saved through `Logbook.keep`, that your own game's moves and *Start over* leave
-  the rescues alone, and that a rescue offers no *Start over*.
+- That your own game's moves and *Start over* leave the rescues alone, and that a rescue offers no
+  *Start over*.
 - That the sitter is named and drawn for the memories that count as the sitter's.
 - What each tab has open, the notice for damaged rescues, "Stage it" and the order on a phone.
 
