@@ -38,6 +38,8 @@ It's written in Stet, whose pages are experimental, and has only been tried in C
 - Where two explanations fit equally well, a sock blames the cat. The cat never matters.
 - On a phone, or any window with room for just one column, the trees come straight after the stage's
   controls.
+- Every control shows whole from 195 pixels wide, and at 390 with the browser's font size at 24. Below
+  360, or its equal in large text, the rows of buttons wrap.
 
 The days are the same in every game, so you can race a friend. It can be won on day 5. The game is
 saved in your browser.

@@ -14,7 +14,7 @@ function faults(width) {
   const found = []
   if (document.documentElement.scrollWidth > width) found.push("the page scrolls sideways")
   const front = [...document.querySelectorAll("dialog[open]")].at(-1) ?? document.body
-  for (const control of front.querySelectorAll("button, label")) {
+  for (const control of front.querySelectorAll("button, label, select")) {
     if (!control.checkVisibility() || control.matches(".sr-only")) continue
     const name = control.ariaLabel ?? control.textContent.trim()
     if (control.scrollWidth > control.clientWidth + 1 && control.closest(".controls")) {

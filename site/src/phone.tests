@@ -1,5 +1,5 @@
 // A page test can't set the browser's font size, so test/reach.mjs tries that, on every screen.
-import test_tabs { BrowserTab, css, open_blank_tab }
+import test_tabs { BrowserTab, css, open_blank_tab, wait }
 import ./visitor { give, open_rescue }
 
 with test_tabs
@@ -29,6 +29,9 @@ test "a day can be played to its end on a narrow phone" {
   tab.tap("Call the sitter")
   suggested = tab.count(css(".suggestions button"))
   expect suggested > 0 and whole_controls(tab) == suggested + 4 + 4 + 5 + 1
+
+  // The page is scrolled to each button, so without a pause this could be half of a double tap.
+  wait(1s)
   tab.tap("Lights out")
   expect tab.is_visible("Day 3 · Sunrise")
 }

@@ -30,6 +30,7 @@ export async function with_browser(steps, preferences = {}) {
   if (process.getuid() == 0) flags.push("--no-sandbox")
   const browser = spawn(process.env.CHROME_PATH ?? process.env.CHROME ?? "chromium", flags, {
     stdio: ["ignore", "ignore", "ignore", "pipe", "pipe"],
+    detached: true,
     timeout: 600_000,
   })
   const ended = new Promise(resolve => browser.on("exit", resolve))
@@ -41,10 +42,11 @@ export async function with_browser(steps, preferences = {}) {
       ended.then(() => Promise.reject(new Error("Chromium has gone"))),
     ])
   } finally {
-    browser.kill()
+    // This ends its helpers too, which would go on writing to the profile.
+    process.kill(-browser.pid, "SIGKILL")
     await ended
     server.close()
-    fs.rmSync(profile, { recursive: true, force: true, maxRetries: 10 })
+    await fs.promises.rm(profile, { recursive: true, force: true, maxRetries: 10 })
   }
 }
 

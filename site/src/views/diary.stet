@@ -39,6 +39,7 @@ pub view Diary(generation: Int) {
     <p>"A new example replaces an older one from exactly the same situation."</p>
     <DataTable
       table={@table}
+      class="memories"
       label="Memories"
       empty="Nothing has happened yet."
       style.max-height="50vh"

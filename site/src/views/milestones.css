@@ -4,3 +4,7 @@
 }
 .heirloom button { flex: none }
 q { font-family: var(--font-heading); font-style: italic }
+
+@media (width < 22.5rem) {
+  .heirloom { flex-wrap: wrap }
+}

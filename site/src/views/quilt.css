@@ -19,3 +19,10 @@ button.square:hover { filter: brightness(.93); cursor: pointer }
   background: var(--missed); color: #fff;
 }
 .cross :global(svg) { width: 12px; height: 12px; stroke-width: 3.5 }
+
+@media (width < 22.5rem) {
+  li { grid-template-columns: repeat(6, minmax(0, 1fr)); gap: 2px }
+  .pair { grid-area: 1 / 1 / auto / 6 }
+  .score { grid-area: 1 / 6; justify-self: end }
+  .square { --prop-size: min(1.5rem, 10vw) }
+}

@@ -9,3 +9,8 @@ li { display: grid; grid-template-columns: auto 3.6rem minmax(0, 1fr) 3rem; alig
 @media (prefers-reduced-motion: no-preference) {
   .track > span { transition: width .4s }
 }
+
+@media (width < 22.5rem) {
+  li { grid-template-columns: auto minmax(0, 1fr) auto; gap: 0 .4rem }
+  .track { grid-area: 2 / 1 / auto / -1 }
+}
