@@ -1,6 +1,8 @@
 // What becomes of the player's game and rescues when storage lets the page down.
+import random
 import test_tabs { BrowserTab, css, open_tab }
-import ./visitor { give, open_rescue }
+import ./rules/players { kind_move, moves_until }
+import ./visitor { give, open_after, open_rescue }
 
 with test_tabs
 
@@ -56,4 +58,48 @@ test "after a failed save, a tab catches up with another's rescues, and saves fr
   expect tab.is_visible("3 scenes used")
   open_rescue(tab, "Early to bed")
   expect tab.is_visible("1 scene used")
+}
+
+// How far a tab has got, and with which cares. Its latest round must have played out.
+fn progress(tab: BrowserTab) -> List<Text> {
+  tab.texts(css(".clock, .readiness, .score, .tally strong"))
+}
+
+// Makes whichever move is on offer, or now and then begins again.
+fn play_at_random(tab: BrowserTab, edit rng: random.Rng) {
+  if rng.below(8) > 0 {
+    if tab.is_visible("Next") { tab.click("Next") }
+    onward = ["Start the day", "Lights out"].first_where(it => tab.is_visible(it))
+    if onward is some(label) { tab.click(label) } else { tab.press("{1 + rng.below(5)}") }
+    if tab.is_visible("Skip") { tab.click("Skip") }
+  } else if tab.is_visible("Try again") {
+    tab.click("Try again")
+  } else {
+    tab.click("Start over")
+    tab.click("Wash them")
+  }
+}
+
+test "however tabs take turns while storage fills and empties, a move is saved or said not to be" {
+  set_time_limit(5m)
+  tabs = [open_after(moves_until(2, :asking, kind_move)), open_tab("/"), open_tab("/")]
+  if each(false, true) {
+    for tab in tabs { open_rescue(tab, "Good intentions") }
+  }
+
+  // The third tab only ever reloads, and so shows what's saved.
+  witness = tabs[2]
+  var rng = random.new(each(1, 2))
+  for _ in 0..25 {
+    (tab, is_full) = (tabs[rng.below(2)], rng.below(2) == 0)
+    if tab.is_visible("Dismiss") { tab.click("Dismiss") }
+    tab.set_storage_full(is_full)
+    before = progress(witness)
+    play_at_random(tab, edit rng)
+    witness.reload()
+    saved = progress(witness)
+    expect progress(tab) == saved or (is_full and tab.is_visible(unsaved))
+    expect is_full or not tab.is_visible(unsaved)
+    expect saved == before or tabs.all(either => progress(either) == saved)
+  }
 }
