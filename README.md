@@ -130,7 +130,7 @@ It's also proved that:
 
 **It isn't proved that a move, a scene or a best is still there after a reload.** The proofs about
 saves cover a tab's own copy of the save. That this copy is up to date, and that the browser keeps it,
-are only tested. REVIEWS.md has a case where both fail, after storage has been full.
+are only tested.
 
 Growing a tree is proved to finish. It's only tested that picking a day's moods does, and that a
 sitter gets through its days. Drawing the page or playing a rescue could still crash. Two things are
@@ -167,6 +167,9 @@ No proof says what the page draws, or which values it passes to the rules. So th
 - All of a browser's tabs share one game. A press in a tab that's behind only brings it up to date.
 - A browser can't lock its storage. If two tabs move before it has passed on either one's save, the
   later save wins, and both tabs then show that game.
+- Each move or scene that can't be saved brings up a notice, which stays until it's dismissed or a
+  later one is saved. The tab keeps that play, and saves it with its next move. But if another tab
+  saves first, it catches up like any tab that's behind, and what it failed to save is lost.
 - The game is kept in Stet's `:unsent` area, so that it outlasts a crash. The tests can only imitate
   one.
 - *No hurry* is remembered between visits, and shared by tabs.
@@ -215,8 +218,12 @@ of 60 days from `golden/`, and checks every memory of every sock, with its reaso
 rescues are saved as their scenes in the same way, so such a change would alter them and their pars.
 
 The page uses Stet's look, icons, dialogs, tabs, tooltips, shortcuts, data table, tree view and
-zoomable. Two were left where they might have fitted:
+zoomable. These were left where they might have fitted:
 
 - The decision tree is SVG and not a tree view, so that its whole shape and a lit path show at once.
 - The quilt isn't a data table, since it's a fixed picture with nothing to sort, search or page. Nor
   are the three bars that take its place in a rescue.
+- The notice of a failed save isn't a toast, since it has to be an alert, and to go once a save works.
+  A toast can only be taken down if it has a second button beside its Dismiss.
+- The game and the rescues aren't in a `storage.slot`, since one that has failed to save stops hearing
+  other tabs.

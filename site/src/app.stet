@@ -15,6 +15,7 @@ import ./views/quilt { Quilt }
 import ./views/rescue { Scoreboard }
 import ./views/rescue_list { DamageNotice, RescueList }
 import ./views/stage { Stage }
+import ./views/unsaved { UnsavedNotice }
 import ./views/why { Why }
 import ./words { hour_names }
 
@@ -83,6 +84,7 @@ view Page() {
     if inquiry.diary_generation is some(generation) { <Diary generation={generation}/> }
     if inquiry.current is some(asked) { <Why asked={asked}/> }
     if rescuing.is_listing { <RescueList/> }
+    <UnsavedNotice/>
     <tooltips.Tooltips/>
     <dialog.ConfirmDialog/>
   </div>

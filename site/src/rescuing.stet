@@ -5,32 +5,29 @@ import ./rules/attempt { Attempt, attempt_of, catch_up }
 import ./rules/logbook { Logbook }
 import ./rules/sitter { Rescue }
 import ./rules/situation { Example }
+import ./saves { Shelf }
 import ./showing
 
-data Save { logbook: Logbook, is_stand_in: Bool = false }
-Save is Json { skip is_stand_in }
+data Save { logbook: Logbook }
+Save is Json { is_saved = true }
 
-fn Save.keep(edit self, attempt: Attempt, seen: [Example]) -> Bool {
-  if not @logbook.keep(attempt, seen) { return false }
-  @is_stand_in = false
-  true
+// This tab's copy of the save, with any scenes that there was no room for.
+data Held { logbook: Logbook = Logbook(), is_damaged: Bool = false }
+
+// If the text is damaged, the rescues start afresh.
+fn open_logbook(text: Text?) -> Held {
+  save = json.try_decode<Save>(text else return Held {}) else return Held { is_damaged: true }
+  Held { logbook: save.logbook }
 }
 
-// A slot holds on to its last value if it can't read a text, and the rescues are to start afresh.
-fn read_save(text: Str) -> Save? {
-  json.try_decode<Save>(text) else Save { logbook: Logbook(), is_stand_in: true }
-}
+// What was saved when this tab last read or wrote it.
+var known_text: Text? = saves.read_text(:rescues)
+var held: Held = open_logbook(@known_text)
 
-live saved = storage.slot(
-  "rescues",
-  Save { logbook: Logbook() },
-  from_text: read_save,
-  area: :unsent,
-  on.outside_change: load(),
-)
+pub live logbook: Logbook = @held.logbook
+pub live is_save_damaged = @held.is_damaged
 
-pub live logbook: Logbook = @saved.value.logbook
-pub live is_save_damaged = @saved.value.is_stand_in
+live other_tabs = storage.watch(Shelf.rescues.key, on.outside_change: load())
 
 // What this tab has open. With no rescue, that's the player's own game. The list covers either.
 data Place { rescue: Rescue? = none, is_listing: Bool = false }
@@ -92,13 +89,25 @@ pub fn try_again() {
 // family.
 fn record(attempt: Attempt) -> Bool {
   (scenes, was_told) = (copy @seen, @is_save_damaged)
-  @saved.read_again()
-  is_kept = (was_told or not @is_save_damaged) and @saved.change(it => it.keep(attempt, scenes))
-  if is_kept { @seen = attempt.scenes } else { load() }
-  is_kept
+  load()
+  if (@is_save_damaged and not was_told) or not @held.logbook.keep(attempt, scenes) { return false }
+  @seen = attempt.scenes
+  text = json.encode(Save { logbook: @logbook })
+  if saves.write_text(:rescues, text, @is_save_damaged) {
+    @known_text = text
+    @held.is_damaged = false
+  }
+
+  true
 }
 
+// Takes up whatever has been saved elsewhere, in place of any scenes that this tab failed to save.
 fn load() {
+  text = saves.read_text(:rescues)
+  if text == @known_text { return }
+  @held = open_logbook(text)
+  @known_text = text
+
   scenes = saved_scenes(@rescue)
   if scenes == @seen { return }
   var attempt = copy @current else return

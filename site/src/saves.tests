@@ -103,3 +103,16 @@ test "however tabs take turns while storage fills and empties, a move is saved o
     expect saved == before or tabs.all(either => progress(either) == saved)
   }
 }
+
+test "a tab with an unsaved move finds out what it missed, and doesn't save over that" {
+  tab = open_second_morning()
+  fail_to_feed(tab)
+  (text, shown) = each(
+    (`{"moves":[{"care":"play"},"go_on"]}`, "Day 1 · Morning"),
+    ("moth holes", "Day 2 · Sunrise"),
+  )
+  tab.store(:unsent, "game", text, is_heard: false)
+  tab.click("Next")
+  expect tab.stored(:unsent, "game") == text and tab.texts(css(".clock")) == [shown]
+  expect tab.count(css(".alert")) == Int(text == "moth holes")
+}
