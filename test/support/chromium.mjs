@@ -85,7 +85,7 @@ async function open_tab(send, origin) {
     async wait_for(code, ...values) {
       for (const start = Date.now(); !await tab.run(code, ...values); await sleep(20)) {
         if (Date.now() - start < 30_000) continue
-        throw new Error(`Never true: (${code})(${values})\n${await tab.texts("body")}`)
+        throw new Error(`Never true: (${code})(${values})\n${await tab.texts(".clock, .prompt, [role=alert]")}`)
       }
     },
 
