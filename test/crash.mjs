@@ -39,25 +39,85 @@ async function crash_and_reopen(tab, other, older, early_steps) {
   await other.run(() => { window.is_held = false })
 }
 
+// Each is the rescue that the tab has open, if any, and what's pressed there.
+const early_presses = [
+  [null, tab => press_key(tab, "1")],
+  [null, tab => tab.press("Cuddle")],
+  [null, tab => tab.press("Start over", "Wash them")],
+  [null, tab => tab.press("Rescues", "Cat person", "Feed")],
+  ["Good intentions", tab => press_key(tab, "1")],
+  ["Good intentions", tab => tab.press("Try again")],
+]
+
 await with_browser(async open_tab => {
   const tab = await open_tab(), other = await open_tab()
   await other.visit("/empty")
   await tab.open()
-  await tab.press("Feed", "Next")
+  await tab.press("Feed", "Next", "Rescues", "Good intentions", "Cuddle", "Back to my socks")
   await sleep(1000)
   const older = await local_storage(tab)
 
   for (let hour = 1; hour < 6; hour++) await tab.press("Feed", "Next")
   await tab.press("Start the day", "Call the sitter", "Lights out", "Start the day", "Call the sitter")
+  await tab.press("Rescues", "Good intentions", "Cuddle", "Back to my socks")
   await sleep(2000)
   const latest = await saves(tab)
 
-  await crash_and_reopen(tab, other, older, async () => {
-    await shows(tab, "Day 1 · Morning")
-    await press_key(tab, "1")
+  // The second delay is that of a device so slow that the page has to accept presses first.
+  for (const delay of [0, 1100]) {
+    for (const [rescue, press] of early_presses) {
+      if (rescue) await tab.press("Rescues", rescue)
+      await crash_and_reopen(tab, other, older, async () => {
+        await shows(tab, rescue ? "1 scene used" : "Day 1 · Morning")
+        await sleep(delay)
+        await press(tab)
+      })
+
+      if (rescue) await shows(tab, "2 scenes used")
+      if ((await tab.texts(".tally")).length) await tab.press("Back to my socks")
+      await shows(tab, "Day 3 · Make-believe")
+      await tab.visit("/")
+      await shows(tab, "Day 3 · Make-believe")
+      assert.deepEqual(await tab.texts(".readiness button"), ["18 memories"])
+      assert.deepEqual(await saves(tab), latest, `${press}`)
+    }
+  }
+})
+
+// Opens a new game, and presses Feed a second after it's drawn, by the page's own clock.
+async function feed_after_a_second(tab) {
+  await tab.send("Page.addScriptToEvaluateOnNewDocument", {
+    source: `new MutationObserver((_, observer) => {
+      const feed = document.querySelector(".cares button")
+      if (!feed) return
+      observer.disconnect()
+      setTimeout(() => feed.click(), 1000)
+    }).observe(document, { childList: true, subtree: true })`,
   })
-  await shows(tab, "Day 3 · Make-believe")
+  await tab.visit("/")
+  await shows(tab, "1 memory")
+}
+
+const unsaved = "Your changes couldn't be saved on this device."
+
+// With storage blocked, a press counts, and the player is told that it isn't saved.
+await with_browser(async open_tab => {
+  const tab = await open_tab()
+  await feed_after_a_second(tab)
+  await shows(tab, unsaved)
+}, { profile: { default_content_setting_values: { cookies: 2 } } })
+
+// So too while IndexedDB doesn't answer, and that press is saved with the first move after it has.
+await with_browser(async open_tab => {
+  const tab = await open_tab(), other = await open_tab()
   await tab.open()
-  assert.deepEqual(await tab.texts(".clock, .readiness button"), ["Day 3 · Make-believe", "18 memories"])
-  assert.deepEqual(await saves(tab), latest)
+  await other.visit("/empty")
+  await other.run(hold_databases)
+  await feed_after_a_second(tab)
+  await shows(tab, unsaved)
+  await other.run(() => { window.is_held = false })
+  await sleep(2000)
+  await tab.press("Next")
+  await tab.visit("/")
+  await shows(tab, "Day 1 · Morning")
 })
