@@ -123,6 +123,8 @@ It's also proved that:
   never removes another.
 - Only five things write to storage: a move, *No hurry*, a rescue, what a tab has open and *Start
   over*. *Start over* waits for a yes.
+- Neither the game nor the rescues are written until the page has waited for what a crash took. That
+  the wait is long enough is only tested.
 - The rules never crash on a move in your own game, unless they run out of stack or of numbers for
   the days.
 
@@ -172,6 +174,9 @@ No proof says what the page draws, or which values it passes to the rules. So th
   saves first, it catches up like any tab that's behind, and what it failed to save is lost.
 - The game is kept in Stet's `:unsent` area, so that it outlasts a crash. The tests can only imitate
   one.
+- What a crash took comes back a moment after the page opens. Until then a move, a scene, *Try again*
+  and *Start over* are ignored. If the browser takes over 0.8 seconds they count, but as ones that
+  couldn't be saved.
 - *No hurry* is remembered between visits, and shared by tabs.
 - A save from the first release is read until the next move, and is then left as it was. That's the
   game that a rollback would show.

@@ -5,6 +5,7 @@ import ./art/sock { SockDefinitions }
 import ./inquiry
 import ./keys
 import ./rescuing
+import ./saves
 import ./session
 import ./views/care_label { CareLabel }
 import ./views/controls { Controls }
@@ -30,6 +31,10 @@ claim never uses Storage.set except [
 ]
 
 claim before session.start_over() { dialog.confirm returned true }
+
+// Neither save is written until what a crash took has been put back.
+claim before saves.store(_, _, _) { saves.is_recovered }
+claim never uses Storage.set except [saves.store, patience.set_waits_forever, rescuing.set_place]
 
 // No move is saved to the player's own game while a rescue is open.
 claim before session.record(_) { rescuing.current is none }

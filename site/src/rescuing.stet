@@ -88,6 +88,7 @@ pub fn try_again() {
 // If this tab was behind, it's only brought up to date, since the press was meant for another
 // family.
 fn record(attempt: Attempt) -> Bool {
+  if saves.is_opening { return false }
   (scenes, was_told) = (copy @seen, @is_save_damaged)
   load()
   if (@is_save_damaged and not was_told) or not @held.logbook.keep(attempt, scenes) { return false }

@@ -13,16 +13,42 @@ pub live has_failed = not @failures.is_empty()
 
 pub fn dismiss_failure() { @failures = Set() }
 
+// What a crash took is put back a moment after the page opens. A write before then would make the
+// older texts the latest, on both shelves.
+pub var is_recovered = false
+var is_overdue = false
+
+// Presses are ignored meanwhile. If it takes too long they count, and fail to be saved.
+pub live is_opening = not @is_recovered and not @is_overdue
+
+// Stet doesn't say when it has put things back, but it does that before it reads any file. The docs
+// don't promise this order, so test/crash.mjs checks it.
+task await_recovery {
+  _ = await Storage.get_file("none")
+  @is_recovered = true
+}
+
+task lose_patience {
+  run while not @is_recovered
+
+  await sleep(800ms)
+  @is_overdue = true
+}
+
 // Only `:unsent` outlasts a crash.
 pub fn read_text(shelf: Shelf) -> Text? { Storage.get(:unsent, shelf.key) }
 
 // Returns false if the text couldn't be saved, and has the player told.
 pub fn write_text(shelf: Shelf, text: Str, replaces_damage: Bool) -> Bool {
-  is_saved = (not replaces_damage or keep_spare(shelf)) and Storage.set(:unsent, shelf.key, text)
+  is_saved = @is_recovered and store(shelf, text, replaces_damage)
   if is_saved { _ = @failures.swap_remove(shelf) } else { _ = @failures.add(shelf) }
   is_saved
 }
 
-fn keep_spare(shelf: Shelf) -> Bool {
-  Storage.set(:unsent, shelf.spare_key, read_text(shelf) else return true)
+fn store(shelf: Shelf, text: Str, replaces_damage: Bool) -> Bool {
+  if replaces_damage and read_text(shelf) is some(damaged) {
+    if not Storage.set(:unsent, shelf.spare_key, damaged) { return false }
+  }
+
+  Storage.set(:unsent, shelf.key, text)
 }

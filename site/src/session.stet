@@ -66,7 +66,8 @@ pub var is_player_here = false
 pub var was_too_slow = false
 
 pub fn play(move: Move, is_too_slow: Bool = false) {
-  if rescuing.is_open or not @current.allows(move) or not record(move) { return }
+  if saves.is_opening or rescuing.is_open or not @current.allows(move) { return }
+  if not record(move) { return }
   showing.skip_ahead()
   @is_player_here = true
   @was_too_slow = is_too_slow
@@ -87,6 +88,7 @@ fn record(move: Move) -> Bool {
 pub fn let_moment_pass() { play(:care(:nothing), is_too_slow: true) }
 
 pub fn start_over() {
+  if saves.is_opening { return }
   load()
   @held = Held { is_damaged: @is_save_damaged }
   write()
