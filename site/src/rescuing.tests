@@ -313,6 +313,22 @@ test "text that isn't a save of the rescues gets the notice, even if it's JSON" 
   expect tab.texts(role(:alert)) == [notice]
 }
 
+test "rescues with a misspelled name start afresh, and the game is as it was" {
+  tab = open_tab("/")
+  give(tab, ["Feed"])
+  open_rescue(tab, "Good intentions")
+  stage(tab, [scene("Crying, rumbling", :feed), scene("Humming, rumbling", :feed)])
+  expect standing(tab) == "60/64, 56/64, 23/64, 2 scenes used"
+  text = tab.stored(:unsent, "rescues") else panic("nothing is saved")
+  tab.store(:unsent, "rescues", text.replace("is_rumbling", "is_rumblinx"), is_heard: false)
+  tab.reload()
+  expect tab.texts(role(:alert)) == [notice]
+  expect standing(tab) == "60/64, 25/64, 20/64, 0 scenes used"
+  tab.click("Back to my socks")
+  expect tab.texts(css("[role=alert], .clock, .readiness button"))
+    == ["Day 1 · Morning", "1 memory"]
+}
+
 test "a tab that can't read what it had open shows the player's own game" {
   tab = open_good_intentions()
   tab.store(:tab, "open", `{"rescue":"good_int`, is_heard: false)

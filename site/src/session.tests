@@ -412,3 +412,34 @@ test "the notice stays while there's no room to replace a damaged save" with tes
   tab.click("Play")
   expect not shows_notice(tab) and damaged_text(tab) is none and is_stored_anywhere(tab, cut_off)
 }
+
+test "a save with a wrong name, a missing one or an impossible move is damaged" with test_tabs {
+  text = each(
+    `{"movez":[{"care":"feed"},"go_on"]}`,
+    `{}`,
+    `{"moves":[{"care":"feed"},{"care":"play"},"go_on"]}`,
+  )
+  tab = if each(true, false) { open_on(text) } else { open_on(none, older: text) }
+  expect tab.texts(css("[role=alert], .clock")) == [notice, "Day 1 · Sunrise"]
+  tab.click("Feed")
+  expect not shows_notice(tab) and is_stored_anywhere(tab, text)
+  expect saved_moves(tab) == [:care(:feed)]
+}
+
+test "a save that could be a real game's has no notice" with test_tabs {
+  (text, shown) = each(
+    (`{"moves":[]}`, "Day 1 · Sunrise"),
+    (`{"moves":[{"care":"play"},"go_on"]}`, "Day 1 · Morning"),
+  )
+  expect open_on(text).texts(css("[role=alert], .clock")) == [shown]
+}
+
+test "under a save with an impossible move is the game that stood before it" with test_tabs {
+  text = `{"moves":[{"care":"feed"},"go_on",{"care":"play"},"go_on","sleep"]}`
+  tab = if each(true, false) { open_on(one_meal) } else { open_on(text, older: one_meal) }
+  tab.store(:unsent, "game", text)
+  expect tab.texts(css("[role=alert], .clock")) == [notice, "Day 1 · Morning"]
+  tab.click("Cuddle")
+  expect saved_moves(tab) == [:care(:feed), :go_on, :care(:cuddle)]
+  expect tab.stored(:unsent, "game.unread") == text
+}
