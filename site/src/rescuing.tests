@@ -1,8 +1,9 @@
 import random
 import test_tabs { BrowserTab, css, open_tab, role, wait }
+import ./moths { with_a_name_damaged }
 import ./rules/players { kind_move, moves_until }
 import ./rules/situation { Care, all_situations }
-import ./rules/solutions { done_right, scene, the_eight }
+import ./rules/solutions { done_right, scene, solution, the_eight }
 import ./visitor { bests, give, open_after, list_rescues, open_rescue, stage, standing }
 
 with test_tabs
@@ -327,6 +328,56 @@ test "rescues with a misspelled name start afresh, and the game is as it was" {
   tab.click("Back to my socks")
   expect tab.texts(css("[role=alert], .clock, .readiness button"))
     == ["Day 1 · Morning", "1 memory"]
+}
+
+fn save_of(rescue: Rescue, scenes: List<Example>, best_scenes: List<Example>) -> Text {
+  json.fill(
+    `{"logbook":{"records":[[?,{"scenes":?,"best_scenes":?}]]}}`,
+    rescue,
+    scenes,
+    best_scenes,
+  )
+}
+
+test "every name in the saved rescues has to be there, and be one that's written" {
+  text = save_of(:good_intentions, the_eight()[..2], the_eight())
+  expect open_logbook(text).logbook.best(:good_intentions) == 8
+  for damaged in with_a_name_damaged(text) { expect open_logbook(damaged).is_damaged }
+}
+
+// How many of these scenes it takes to finish the rescue, if they do.
+fn scenes_to_finish(rescue: Rescue, scenes: [Example]) -> Int? {
+  attempt = attempt_of(rescue, scenes)
+  if attempt.is_done { attempt.scenes.size } else { none }
+}
+
+test "saved rescues are damaged just when no play could have left them so" {
+  set_time_limit(120s)
+  chosen = each(Rescue.all)
+  (par, slip) = (solution(chosen), scene("Crying, rumbling", :nothing))
+  mended = [slip, done_right(slip.situation)]
+  lists: List<List<Example>> = [
+    [],
+    par[1..],
+    par,
+    mended + par,
+    par + par[..1],
+    par + [slip],
+    par + mended,
+    [slip] + par,
+  ]
+  finishes = lists.map(scenes => scenes_to_finish(chosen, scenes))
+  for at, scenes in lists {
+    for best_at, best in lists {
+      is_real_best = best.is_empty() or finishes[best_at] == best.size
+      is_possible = match finishes[at] {
+        none => is_real_best
+        some(count) => is_real_best and count == scenes.size and 0 < best.size <= count
+      }
+
+      expect open_logbook(save_of(chosen, scenes, best)).is_damaged != is_possible
+    }
+  }
 }
 
 test "a tab that can't read what it had open shows the player's own game" {

@@ -8,10 +8,11 @@ import sha256 { sha256 }
 import test_tabs { BrowserTab, TabStorageArea, css, open_blank_tab, open_tab, role, wait }
 import ./cast { Character, name_of }
 import ./mobile { lay_out }
+import ./moths { with_a_name_damaged }
 import ./rules/family { Memory, habits_from }
 import ./rules/game { Phase }
 import ./rules/players { kind_move, moves_until, teaching_move }
-import ./rules/situation { Care, Question, Situation }
+import ./rules/situation { Care, Example, Question, Situation }
 import ./visitor { give, open_after }
 import ./words { clue, room_text }
 
@@ -443,3 +444,50 @@ test "under a save with an impossible move is the game that stood before it" wit
   expect saved_moves(tab) == [:care(:feed), :go_on, :care(:cuddle)]
   expect tab.stored(:unsent, "game.unread") == text
 }
+
+fn loaded(text: Str) -> Held {
+  var opened = Held {}
+  opened.load(Text(text))
+  opened
+}
+
+test "every name in a save has to be there, and be one that's written" (scene: Example) {
+  moves = moves_until(2, :asking, kind_move) + [:call_sitter, :pretend(scene), :go_on, :sleep]
+  text = json.encode(Save { moves })
+  expect loaded(text).game == replay(moves) and not loaded(json.pretty(text)).is_damaged
+  for damaged in with_a_name_damaged(text) { expect loaded(damaged).is_damaged }
+}
+
+// A move that counts always changes the phase.
+fn could_be_played(moves: [Move]) -> Bool {
+  var game = replay([])
+  for move in moves {
+    before = game.phase
+    game.play(move)
+    if game.phase == before { return false }
+  }
+
+  true
+}
+
+test "a save is damaged just when one of its moves couldn't have been made" (
+  at: u8,
+  is_dropped: Bool,
+  added: Move?,
+  already_seen: u8,
+) {
+  // This goes past the win, which takes a move of its own.
+  played = moves_until(6, :watching, teaching_move)
+  var moves = copy played
+  if is_dropped { _ = moves.remove(at % played.size) }
+  if added is some(move) { moves.insert(at % played.size, move) }
+
+  seen = played[..already_seen % played.size]
+  var tab = loaded(json.encode(Save { moves: seen }))
+  tab.load(json.encode(Save { moves }))
+  expect tab.is_damaged != could_be_played(moves)
+  expect tab.save.moves == if tab.is_damaged { seen } else { moves[..] }
+  expect tab.game == replay(tab.save.moves)
+}
+
+test "the first release's long save isn't damaged" { expect not loaded(long_save).is_damaged }

@@ -92,6 +92,9 @@ pub fn catch_up(edit game: Game, seen: [Move], moves: [Move]) {
   claim Game.play.calls.size == moves.size - known
   claim before Game.play(_, played) { moves.get(known + Game.play.calls.size) == played }
 
+  // No saved move is passed over as one that came at the wrong time.
+  claim before Game.play(so_far, played) { so_far.allows(played) }
+
   if moves.starts_with(seen) {
     for move in moves[seen.size..] { game.play(move) }
   } else {
