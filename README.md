@@ -117,8 +117,9 @@ It's also proved that:
   above it are true, and those answers are its reasons. Every situation leads to one.
 - Each night from the second has three scenes, and only acting one out uses it up.
 - While a round plays out, only the newest memories of the youngest socks are held back.
-- Loading your game plays each saved move once, in order. Catching up with that game in another tab
-  plays just the new ones.
+- Loading your game plays each saved move once, in order, and only at a point where it could be made.
+  Otherwise it refuses the save, and leaves the game as it was. Catching up with that game in another
+  tab plays just the new moves.
 - A move is added to the save just when the save has the moves that the tab had seen, and adding one
   never removes another.
 - Only five things write to storage: a move, *No hurry*, a rescue, what a tab has open and *Start
@@ -154,6 +155,8 @@ No proof says what the page draws, or which values it passes to the rules. So th
 - That each move, scene and *Try again* is saved by the proved rules above.
 - That catching up with another tab gives the same game or rescue as a reload.
 - That an old save still gives the same family.
+- Which saves count as damaged, and that no real one does. Tests damage each name in turn, and compare
+  the verdict on changed moves and scenes with playing them.
 - That a damaged save gets its notice, and that only your own move or *Start over* replaces it.
 - That the habit which the keyboard has reached is in view.
 - That *No hurry* lasts, and that only a moment which timed out is said to have passed.
@@ -182,14 +185,16 @@ No proof says what the page draws, or which values it passes to the rules. So th
   game that a rollback would show.
 - A call to the sitter is saved as one move. A release from before that button can't read such a
   save, so after a rollback, or in a tab that's still on that release, it counts as damaged.
-- If the game's save can't be read, every tab that shows the game says so above the stage, until
+- A save is damaged if it has a name that no release writes, lacks one that every release writes, or
+  has a move that couldn't have been made at that point.
+- If the game's save is damaged, every tab that shows the game says so above the stage, until
   your own move or *Start over* has replaced it. The first release's save counts only while there's
   no newer one.
 - Under that notice is the game that the tab already had open, or else the first release's, or else a
   new one. In a tab that hadn't heard of the damage, the first move only brings up the notice.
 - A damaged save is never repaired. When it's replaced, its text is copied to the key `game.unread`,
-  and the first release's stays where it is. Text that still reads as a game, such as `{}`, opens as
-  that game, with no notice.
+  and the first release's stays where it is. Until there's room for that copy, nothing is saved over
+  it.
 
 The rescues have a save of their own, so damage to one kind never costs you the other, and *Start
 over* washes only your own game.
@@ -197,7 +202,9 @@ over* washes only your own game.
 - Tabs share each rescue's scenes and best as they share the game. A scene or *Try again* in a tab
   that's behind on that rescue only brings it up to date. Each tab presses *Next* for itself.
 - Each tab has its own rescue, list or game open, and a reload returns to that.
-- If the saved rescues can't be read, they start afresh in every tab, even one that had them open.
+- The saved rescues are also damaged if one has a scene after the one that finished it, or if a best
+  doesn't finish its rescue, or is missing or worse beside a finished attempt.
+- If the saved rescues are damaged, they start afresh in every tab, even one that had them open.
   The bests go too. The list and each rescue say so until a scene or *Try again* replaces the save,
   whose text is then copied to `rescues.replaced`. In a tab that hadn't heard, the first press only
   brings up the notice.
@@ -208,6 +215,8 @@ over* washes only your own game.
   second on day 60, and 8 seconds on day 365.
 - So is a very long attempt at a rescue, which takes under a second to open at 100 scenes, and 7
   seconds at 1,000.
+- Damage that leaves a possible game or rescue can't be told, so that opens with no notice. One care
+  may have turned into another, say, or the last moves may be missing.
 - A crash may undo a recent change to *No hurry*.
 
 ## The code

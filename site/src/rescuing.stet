@@ -16,8 +16,11 @@ data Held { logbook: Logbook = Logbook(), is_damaged: Bool = false }
 
 // If the text is damaged, the rescues start afresh.
 fn open_logbook(text: Text?) -> Held {
-  save = json.try_decode<Save>(text else return Held {}) else return Held { is_damaged: true }
-  Held { logbook: save.logbook }
+  if saves.decode<Save>(text else return Held {}) is some(save) and save.logbook.is_possible() {
+    return Held { logbook: save.logbook }
+  }
+
+  Held { is_damaged: true }
 }
 
 // What was saved when this tab last read or wrote it.

@@ -346,7 +346,7 @@ test "every name in the saved rescues has to be there, and be one that's written
 }
 
 // How many of these scenes it takes to finish the rescue, if they do.
-fn scenes_to_finish(rescue: Rescue, scenes: [Example]) -> Int? {
+fn finished_after(rescue: Rescue, scenes: [Example]) -> Int? {
   attempt = attempt_of(rescue, scenes)
   if attempt.is_done { attempt.scenes.size } else { none }
 }
@@ -366,7 +366,7 @@ test "saved rescues are damaged just when no play could have left them so" {
     par + mended,
     [slip] + par,
   ]
-  finishes = lists.map(scenes => scenes_to_finish(chosen, scenes))
+  finishes = lists.map(scenes => finished_after(chosen, scenes))
   for at, scenes in lists {
     for best_at, best in lists {
       is_real_best = best.is_empty() or finishes[best_at] == best.size

@@ -1,5 +1,6 @@
 // The texts that the game and the rescues are saved as. These aren't in a `storage.slot`, since one
 // that has failed to save stops hearing other tabs.
+import json { Json }
 
 // `spare_key` is where a damaged text goes when it's replaced.
 pub table Shelf | key: Str  | spare_key: Str {
@@ -51,4 +52,13 @@ fn store(shelf: Shelf, text: Str, replaces_damage: Bool) -> Bool {
   }
 
   Storage.set(:unsent, shelf.key, text)
+}
+
+// Every release writes each of a save's names and no others, so a text has to be just what its
+// value would be written as, apart from spacing and order. A name that's added to a save will need
+// more.
+pub fn decode<T: Json>(text: Str) -> T? {
+  value = try json.try_decode<T>(text)
+  written = json.encode(value)
+  if written == text or json.equals(written, text) { value } else { none }
 }

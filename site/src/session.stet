@@ -27,11 +27,13 @@ data Held { save: Save = Save {}, game: Game = replay([]), is_damaged: Bool = fa
 
 // With no text, it's a new game. A damaged one leaves the game as it was.
 fn Held.load(edit self, text: Text?) {
-  found = if text is some(written) { json.try_decode<Save>(written) } else { some(Save {}) }
-  @is_damaged = found is none
-  save = found else return
-  catch_up(edit @game, @save.moves, save.moves)
-  @save = save
+  found = if text is some(written) { saves.decode<Save>(written) } else { some(Save {}) }
+  if found is some(save) and catch_up(edit @game, @save.moves, save.moves) {
+    @save = save
+    @is_damaged = false
+  } else {
+    @is_damaged = true
+  }
 }
 
 // The first release saved in `:local`, so a game from there stands in until there's a newer save.

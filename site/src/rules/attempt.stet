@@ -1,7 +1,7 @@
 // One try at putting a sitter's family right.
 import ./family { Family, examples_in }
-import ./learning { learn }
-import ./needs { is_right }
+import ./learning { last_words, learn }
+import ./needs { is_met, is_right }
 import ./report { blind_spots }
 import ./sitter { Rescue, is_sitters, left_by_sitter }
 import ./situation { Example, Situation, all_situations }
@@ -94,6 +94,37 @@ pub fn puts_right(rescue: Rescue, scenes: [Example]) -> Bool {
   }
 
   true
+}
+
+// How many of these scenes it takes to get all three to 64, if they ever do.
+pub fn scenes_to_finish(rescue: Rescue, scenes: [Example]) -> Int? {
+  claim if result is some(count) {
+    0 < count <= scenes.size and is_rescued_by(rescue, scenes[..count])
+  }
+
+  // A sock does what was last done for it in a situation, so there's no need to grow a tree while
+  // that's wrong anywhere. This keeps a long attempt from slowing every visit.
+  left = left_by_sitter(rescue).memories[..caregivers].map(own => examples_in(own))
+  var misleading = Set<Situation>()
+  for history in left {
+    for at in last_words(history) {
+      if not is_met(history[at]) { misleading.add(history[at].situation) }
+    }
+  }
+
+  for at, scene in scenes {
+    if is_met(scene) {
+      _ = misleading.swap_remove(scene.situation)
+    } else {
+      _ = misleading.add(scene.situation)
+    }
+
+    if misleading.is_empty() and left.all(history => is_faultless(history + scenes[..=at])) {
+      return at + 1
+    }
+  }
+
+  none
 }
 
 fn is_put_right(family: Family) -> Bool {

@@ -70,6 +70,21 @@ test "no family can be put right in fewer scenes than par" {
   expect spare > 0 and not can_finish(corrected, spare - 1, 0)
 }
 
+test "counting the scenes that finish a rescue agrees with acting them out" (
+  rescue: Rescue,
+  extra: List<(u8, Example, Bool)>,
+) {
+  var scenes = solution(rescue)
+  for (at, staged, is_mended) in extra {
+    scenes.insert(at % (scenes.size + 1), staged)
+    if is_mended { scenes.push(done_right(staged.situation)) }
+  }
+
+  attempt = attempt_of(rescue, scenes)
+  expect scenes_to_finish(rescue, scenes)
+    == if attempt.is_done { attempt.scenes.size } else { none }
+}
+
 test "a rescued family learns just what the player's own would" (scenes: [Example; 3]) {
   evening = moves_until(3, :bedtime, kind_move)
   own = replay(evening + scenes.flat_map(it => [:pretend(it), :go_on]))

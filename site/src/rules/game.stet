@@ -85,21 +85,26 @@ pub fn replay(moves: [Move]) -> Game {
   game
 }
 
-// Turns the game that came of `seen` into the one that comes of `moves`.
-pub fn catch_up(edit game: Game, seen: [Move], moves: [Move]) {
+// Turns the game that came of `seen` into the one that comes of `moves`. Returns false if one of
+// them couldn't have been made at that point.
+pub fn catch_up(edit game: Game, seen: [Move], moves: [Move]) -> Bool {
   // Each new move is played once, in order, and the game's past isn't played again.
   spec known = if moves.starts_with(seen) { seen.size } else { 0 }
-  claim Game.play.calls.size == moves.size - known
+  claim if result { Game.play.calls.size == moves.size - known } else { identical(game, old game) }
   claim before Game.play(_, played) { moves.get(known + Game.play.calls.size) == played }
 
   // No saved move is passed over as one that came at the wrong time.
   claim before Game.play(so_far, played) { so_far.allows(played) }
 
-  if moves.starts_with(seen) {
-    for move in moves[seen.size..] { game.play(move) }
-  } else {
-    game = replay(moves)
+  goes_on = moves.starts_with(seen)
+  var next = if goes_on { copy game } else { Game {} }
+  for move in moves[if goes_on { seen.size } else { 0 }..] {
+    if not next.allows(move) { return false }
+    next.play(move)
   }
+
+  game = next
+  true
 }
 
 pub fn Game.allows(self, move: Move) -> Bool {

@@ -88,7 +88,20 @@ test "a family can recover from any start" (cares: [Care; 24]) {
   expect day_won_by_teaching(careless_game(cares)) is not none
 }
 
-fn rounds(cares: [Care]) -> List<Move> { cares.flat_map(care => [Move.care(care), :go_on]) }
+// The moves that give these cares in turn, however many days that takes.
+fn rounds(cares: [Care]) -> List<Move> {
+  var game = replay([]), moves = List<Move>()
+  for care in cares {
+    game.play(:care(care))
+    moves.push(:care(care))
+    while game.phase != :asking {
+      moves.push(kind_move(game))
+      game.play(kind_move(game))
+    }
+  }
+
+  moves
+}
 
 test "catching up gives the same game as a replay" (
   shared: List<Care>,
@@ -98,7 +111,7 @@ test "catching up gives the same game as a replay" (
   var seen = rounds(shared)
   if ours is some(care) { seen.push(:care(care)) }
   var game = replay(seen)
-  catch_up(edit game, seen, rounds(shared + theirs))
+  expect catch_up(edit game, seen, rounds(shared + theirs))
   expect game == replay(rounds(shared + theirs))
 }
 

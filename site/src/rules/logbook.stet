@@ -1,6 +1,6 @@
 // What's kept of the rescues between visits.
 import json { Json }
-import ./attempt { Attempt, is_rescued_by, puts_right }
+import ./attempt { Attempt, is_rescued_by, puts_right, scenes_to_finish }
 import ./sitter { Rescue }
 import ./situation { Example }
 
@@ -34,6 +34,19 @@ pub fn Logbook.best(self, rescue: Rescue) -> Int? {
   scenes = @record(rescue).best_scenes
   if not puts_right(rescue, scenes) { return none }
   scenes.size
+}
+
+// Whether play could have left it like this. A family takes no scene once it's put right, and a
+// best is a finished attempt that's no longer than any other.
+pub fn Logbook.is_possible(self) -> Bool {
+  for rescue, record in @records {
+    best = record.best_scenes.size
+    if best > 0 and scenes_to_finish(rescue, record.best_scenes) != best { return false }
+    count = scenes_to_finish(rescue, record.scenes) else continue
+    if count < record.scenes.size or best == 0 or best > count { return false }
+  }
+
+  true
 }
 
 // Saves an attempt in place of the scenes that the player was looking at. Returns false if those
