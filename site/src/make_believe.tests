@@ -1,5 +1,7 @@
+import json
 import test_tabs { BrowserTab, css, open_tab }
-import ./visitor { give, open_rescue }
+import ./rules/players { kind_move, moves_until, teaching_move }
+import ./visitor { give, open_after, open_rescue }
 
 with test_tabs
 
@@ -23,4 +25,39 @@ test "Try again leaves plain Crying, whether or not a scene has been used" {
     tab.click("Try again")
     expect picked(tab) == ["crying"] and tab.is_visible("0 scenes used")
   }
+}
+
+type Change = scene_here | scene_elsewhere | retry_here | retry_elsewhere | damage | other_rescue
+
+test "a rescue's scene starts afresh just when that family changes, whichever tab changed it" {
+  (tab, other) = (open_tab("/"), open_tab("/"))
+  for either in [tab, other] { open_rescue(either, "Good intentions") }
+  give(tab, ["Cuddle"])
+  pick_odd_scene(tab)
+  change = each(Change.all)
+  match change {
+    :scene_here => give(tab, ["Feed"])
+    :scene_elsewhere => give(other, ["Feed"])
+    :retry_here => tab.click("Try again")
+    :retry_elsewhere => other.click("Try again")
+    :damage => tab.store(:unsent, "rescues", "moth holes")
+    :other_rescue => {
+      open_rescue(other, "Cat person")
+      give(other, ["Feed"])
+    }
+  }
+
+  expect picked(tab).join(", ") == if change == :other_rescue { "humming, Dark" } else { "crying" }
+}
+
+test "a tab that catches up with a later scene of the game starts it as a new tab would" {
+  evening = moves_until(2, :bedtime, kind_move)
+  tab = open_after(evening)
+  pick_odd_scene(tab)
+  later = each(
+    evening + [:pretend(Example { situation: odd_scene, care: :nothing }), :go_on],
+    moves_until(3, :bedtime, teaching_move),
+  )
+  tab.store(:unsent, "game", json.fill(`{"moves":?}`, later))
+  expect picked(tab) == picked(open_tab("/"))
 }
