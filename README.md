@@ -63,8 +63,9 @@ played make-believe. Par is the fewest scenes that can put a family right.
   family takes no more scenes.
 - Every scene counts, even a wrong or repeated one. Your best is the fewest that you've finished in,
   and the list marks one that makes par.
-- *Try again* puts the family back as the sitter left it, without asking, and keeps your best. *Back
-  to my socks* leaves at any time. *Start over* and *No hurry* aren't offered in a rescue.
+- *Try again* puts the family back as the sitter left it, and the scene to plain "Crying", without
+  asking. It keeps your best. *Back to my socks* leaves at any time. *Start over* and *No hurry* aren't
+  offered in a rescue.
 
 These must always hold:
 

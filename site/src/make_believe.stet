@@ -32,14 +32,10 @@ pub fn act_out(care: Care) {
 
 // Each new scene starts from the first suggestion.
 task clear_stage {
-  restart on session.current.phase
+  restart on session.current.day, session.current.pretends_left, session.current.phase
 
   @own_scene = none
 }
 
 // A rescue suggests nothing.
-task clear_rescue_stage {
-  restart on rescuing.rescue, showing.phase
-
-  @rescue_scene = plain_scene
-}
+pub fn clear_rescue_stage() { @rescue_scene = plain_scene }

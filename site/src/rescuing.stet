@@ -1,6 +1,7 @@
 // The rescue that this tab has open, and the save that all five share.
 import json { Json }
 import storage
+import ./make_believe
 import ./rules/attempt { Attempt, attempt_of, catch_up }
 import ./rules/logbook { Logbook }
 import ./rules/sitter { Rescue }
@@ -67,6 +68,7 @@ pub fn open(rescue: Rescue?) {
 
 fn show(take attempt: Attempt?) {
   showing.skip_ahead()
+  make_believe.clear_rescue_stage()
   @is_watching = false
   @current = attempt
 }
