@@ -43,6 +43,7 @@ async function crash_and_reopen(tab, other, older, early_steps) {
 const early_presses = [
   [null, tab => press_key(tab, "1")],
   [null, tab => tab.press("Cuddle")],
+  [null, tab => tab.run(() => document.querySelector("[role=switch]").click())],
   [null, tab => tab.press("Start over", "Wash them")],
   [null, tab => tab.press("Rescues", "Cat person", "Feed")],
   ["Good intentions", tab => press_key(tab, "1")],

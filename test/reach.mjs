@@ -58,10 +58,21 @@ function right_care(scene) {
   return has("crying") ? "Cuddle" : "Do nothing"
 }
 
+// On a slow machine, the round may have played out before it can be skipped.
+async function give(tab, care) {
+  await tab.press(care)
+  await tab.run(() => {
+    const button = document.querySelector(".prompt button")
+    if (button.textContent.trim() == "Skip") button.click()
+  })
+}
+
 async function stage_muddles(tab) {
   for (let scenes = 0; scenes < 3; scenes++) {
     const [muddle] = await tab.texts(".suggestions button")
-    if (muddle) await tab.press(right_care(muddle), "Skip", "Next")
+    if (!muddle) return
+    await give(tab, right_care(muddle))
+    await tab.press("Next")
   }
 }
 
@@ -94,7 +105,8 @@ await with_browser(async open_tab => {
   await look(tab, "The win")
   await tab.press("Keep playing", "Start over")
   await look(tab, "Start over")
-  await tab.press("Cancel", "Do nothing", "Skip")
+  await tab.press("Cancel")
+  await give(tab, "Do nothing")
   await look(tab, "A round")
   await tab.press("Rescues")
   await look(tab, "The rescues")
@@ -102,11 +114,16 @@ await with_browser(async open_tab => {
   await look(tab, "A rescue")
   await tab.press("24 memories")
   await look(tab, "The memories")
-  await tab.press("Close", "Do nothing", "Skip")
+  await tab.press("Close")
+  await give(tab, "Do nothing")
   await look(tab, "A rescue's round")
   await tab.press("Next")
   await tab.run(() => document.querySelector(".charm").dispatchEvent(new Event("click", { bubbles: true })))
   await look(tab, "Why?")
+  await tab.run(() => { Storage.prototype.setItem = () => { throw new Error("full") } })
+  await tab.press("Close", "Feed")
+  await look(tab, "The notice of a failed save")
+  await tab.press("Dismiss")
 })
 
 for (const problem of problems) console.error(problem)

@@ -94,10 +94,10 @@ async function open_tab(send, origin) {
       await tab.wait_for(at => location.pathname == at && document.readyState == "complete", address)
     },
 
-    // Opens the page, and leaves it the second that it may take to accept a press.
+    // Opens the page, and waits until it can save. It reads a file first, from a second database.
     async open() {
       await tab.visit("/")
-      await tab.wait_for(() => document.querySelector(".clock") != null)
+      await tab.wait_for(async () => (await indexedDB.databases()).length >= 2)
       await sleep(1000)
     },
 
