@@ -8,6 +8,7 @@ doesn't count toward that.
     stet run --watch    # serves it at http://127.0.0.1:8080
     stet prove          # proves the claims
     stet test           # runs the tests, some of them in Chromium
+    stet test --scripts # also runs test/, which tries large text and a crash in Chromium
     stet release        # writes the site to site/dist
 
 It's written in Stet, whose pages are experimental, and has only been tried in Chromium.
@@ -15,15 +16,17 @@ It's written in Stet, whose pages are experimental, and has only been tried in C
 ## How to play
 
 - **A day has six moments.** In each, feed Argyle, cuddle it, play, tuck it in or do nothing (keys 1
-  to 5, and Enter to go on). Waiting 20 seconds is doing nothing too, unless *No hurry* is on. That
-  clock stops in a dialog, in a rescue, in a hidden tab or over a damaged save, and doesn't start
-  until you've made a move.
+  to 5). Enter presses whatever has the focus, which is *Next* after you've given care.
+- Waiting 20 seconds is doing nothing too, unless *No hurry* is on. That clock stops in a dialog, in a
+  rescue, in a hidden tab or over a damaged save, and doesn't start until you've made a move. Only a
+  dialog in the clock's own window stops it.
 - **From day 2, "Call the sitter"** whenever Argyle is waiting for your care. This sitter has no bad
   habit, and gives the right care in that moment and the rest of the day's. You go straight to
   make-believe, by way of the win's message if the day wins. The scenes, *Lights out* and tomorrow
   are still yours. The button has no key, doesn't ask first, and isn't offered in a rescue.
 - The sitter's moments are named as the sitter's in Argyle's memories, "Why?" and the quilt, and the
-  win's message counts them apart from your own examples.
+  win's message counts them apart from your own examples. A tap doesn't explain the quilt's top row.
+  Argyle's memories do.
 - **Ask "Why?"** of any choice, or pick a habit in a sock's tree, to follow it back to you or the
   sitter.
 - A tree's frame is at least 300 pixels high, and shows the whole tree until you zoom in. When
@@ -38,8 +41,9 @@ It's written in Stet, whose pages are experimental, and has only been tried in C
 - Where two explanations fit equally well, a sock blames the cat. The cat never matters.
 - On a phone, or any window with room for just one column, the trees come straight after the stage's
   controls.
-- Every control shows whole from 195 pixels wide, and at 390 with the browser's font size at 24. Below
-  360, or its equal in large text, the rows of buttons wrap.
+- The stage's controls show whole from 195 pixels wide, and at 390 with the browser's font size at 24,
+  and the page never scrolls sideways. Below 360, or its equal in large text, rows of buttons wrap.
+  The socks' tabs and the list of rescues may scroll within themselves.
 
 The days are the same in every game, so you can race a friend. It can be won on day 5. The game is
 saved in your browser.
@@ -49,6 +53,12 @@ These must always hold when you call the sitter:
 - The socks end the day with the habits and scores, and the win, that the right care in each
   remaining moment would give them.
 - The moments that you've already played stay as they were.
+
+These must always hold too:
+
+- On a phone, you can see and press every control that you need to play.
+- Apart from the limits under "Saving", you're told whenever your play can't be saved or read back.
+- Every undamaged save, from any release, gives the same family and bests.
 
 ### Rescues
 
@@ -159,6 +169,8 @@ No proof says what the page draws, or which values it passes to the rules. So th
 - Which saves count as damaged, and that no real one does. Tests damage each name in turn, and compare
   the verdict on changed moves and scenes with playing them.
 - That a damaged save gets its notice, and that only your own move or *Start over* replaces it.
+- That a failed save gets its notice, and that the tab then catches up with other tabs and saves again.
+- That each control shows whole, at 16 sizes on 16 screens, and that each new scene starts afresh.
 - That the habit which the keyboard has reached is in view.
 - That *No hurry* lasts, and that only a moment which timed out is said to have passed.
 - Each sitter's habit and days, the scores that a rescue shows, and that par is the fewest. A test
@@ -215,7 +227,8 @@ over* washes only your own game.
 - A very long game is slow to load, since each round learns from the whole history. It takes under a
   second on day 60, and 8 seconds on day 365.
 - So is a very long attempt at a rescue, which takes under a second to open at 100 scenes, and 7
-  seconds at 1,000.
+  seconds at 1,000. Checking the saved rescues adds about 0.1 seconds to each visit, and up to half a
+  second at 1,000 scenes.
 - Damage that leaves a possible game or rescue can't be told, so that opens with no notice. One care
   may have turned into another, say, or the last moves may be missing.
 - A crash may undo a recent change to *No hurry*.
@@ -224,8 +237,8 @@ over* washes only your own game.
 
 In site/src, `rules/` has no vars or views. Start with `learning.stet`, `family.stet` and
 `game.stet`, and for the rescues `sitter.stet`, `attempt.stet` and `logbook.stet`. `session.stet` holds
-your game, `rescuing.stet` the open rescue, and `showing.stet` whichever family is on show. `views/`
-has the panels and `art/` has the drawings.
+your game, `rescuing.stet` the open rescue, and `showing.stet` whichever family is on show.
+`saves.stet` reads and writes both saves. `views/` has the panels and `art/` has the drawings.
 
 A save is just the list of your moves, and is replayed on loading. So a change to the days or to the
 learning changes the games that people have saved. To catch that, `session.tests` loads a fixed save

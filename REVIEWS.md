@@ -1,5 +1,7 @@
 # Reviews
 
+Bugs 1 to 5 below have been fixed, and README.md has the owner's answers to the questions.
+
 ## 2027-01-08, at cdfc164
 
 I played the built page in Chromium, in real time and with real tabs and storage.
