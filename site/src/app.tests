@@ -1,7 +1,7 @@
 import test_tabs { BrowserTab, css, open_tab, role, wait }
 import ./rules/game { Phase }
-import ./rules/players { kind_move, moves_until, teaching_move }
-import ./visitor { give, kind_first_day, open_after, open_rescue }
+import ./test_helpers/page_steps { give, kind_first_day, open_after, open_rescue }
+import ./test_helpers/pretend_players { kind_move, moves_until, teaching_move }
 
 with test_tabs
 

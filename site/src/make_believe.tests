@@ -1,7 +1,7 @@
 import json
 import test_tabs { BrowserTab, css, open_tab }
-import ./rules/players { kind_move, moves_until, teaching_move }
-import ./visitor { give, open_after, open_rescue }
+import ./test_helpers/page_steps { give, open_after, open_rescue }
+import ./test_helpers/pretend_players { kind_move, moves_until, teaching_move }
 
 with test_tabs
 
@@ -12,7 +12,7 @@ fn picked(tab: BrowserTab) -> List<Text> {
 }
 
 fn pick_odd_scene(tab: BrowserTab) {
-  visitor.set_scene(tab, odd_scene)
+  page_steps.set_scene(tab, odd_scene)
   expect picked(tab) == ["humming", "Dark"]
 }
 

@@ -1,6 +1,6 @@
 // A page test can't set the browser's font size, so test/reach.mjs tries that, on every screen.
 import test_tabs { BrowserTab, css, open_blank_tab, wait }
-import ./visitor { give, open_rescue }
+import ./test_helpers/page_steps { give, open_rescue }
 
 with test_tabs
 

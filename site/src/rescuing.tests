@@ -1,10 +1,12 @@
 import random
 import test_tabs { BrowserTab, css, open_tab, role, wait }
-import ./moths { with_a_name_damaged }
-import ./rules/players { kind_move, moves_until }
 import ./rules/situation { Care, all_situations }
-import ./rules/solutions { done_right, scene, solution, the_eight }
-import ./visitor { bests, give, open_after, list_rescues, open_rescue, stage, standing }
+import ./test_helpers/name_damage { with_a_name_damaged }
+import ./test_helpers/page_steps {
+  bests, give, open_after, list_rescues, open_rescue, stage, standing,
+}
+import ./test_helpers/par_scenes { done_right, scene, solution, good_intentions_scenes }
+import ./test_helpers/pretend_players { kind_move, moves_until }
 
 with test_tabs
 
@@ -30,7 +32,7 @@ test "a rescue and the player's own game each outlast whatever is done in the ot
   tab = open_tab("/")
   give(tab, ["Feed"])
   open_rescue(tab, "Good intentions")
-  stage(tab, the_eight()[..5], by_keys: true)
+  stage(tab, good_intentions_scenes()[..5], by_keys: true)
   wait(1m)
   tab.reload()
   expect standing(tab) == "60/64, 56/64, 32/64, 5 scenes used"
@@ -95,7 +97,7 @@ test "a reload returns each tab to what it had open" {
 // As in the game's test, this takes away what a crash can, which is all but `:unsent`.
 test "a finished rescue and its best last until the next visit, even after a crash" {
   first = open_good_intentions()
-  stage(first, the_eight())
+  stage(first, good_intentions_scenes())
   for key in first.stored_keys(:local) { first.store(:local, key, none, is_heard: false) }
   first.close()
   tab = open_good_intentions()
@@ -105,11 +107,11 @@ test "a finished rescue and its best last until the next visit, even after a cra
 test "two tabs share a rescue, while a third has the player's own game" {
   set_time_limit(120s)
   (one, other, own) = (open_good_intentions(), open_good_intentions(), open_tab("/"))
-  stage(one, the_eight()[..1])
-  stage(other, the_eight()[1..2])
+  stage(one, good_intentions_scenes()[..1])
+  stage(other, good_intentions_scenes()[1..2])
   expect one.is_visible("2 scenes used") and one.screen() == other.screen()
   expect own.is_visible("Day 1 · Sunrise")
-  stage(one, the_eight()[2..])
+  stage(one, good_intentions_scenes()[2..])
   expect other.is_visible("Rescued in 8 scenes. Par is 8.")
   other.click("Try again")
   expect standing(one) == "60/64, 25/64, 20/64, 0 scenes used"
@@ -128,11 +130,11 @@ test "a scene goes on playing out while other tabs play the game and another res
 
 test "a press in a tab that's behind on its rescue only brings it up to date" {
   tab = open_good_intentions()
-  stage(tab, the_eight()[..1])
+  stage(tab, good_intentions_scenes()[..1])
 
   // The other tab has gone on, or finished, or tried again, or got as far by another way.
   (from, to) = each((0, 2), (0, 8), (0, 0), (1, 2))
-  newer = the_eight()[from..to]
+  newer = good_intentions_scenes()[from..to]
   save_elsewhere(tab, :good_intentions, newer, is_heard: false)
   text = tab.stored(:unsent, "rescues")
   tab.click(each("Feed", "Try again"))
@@ -143,10 +145,10 @@ test "a press in a tab that's behind on its rescue only brings it up to date" {
 
 test "a tab that hasn't heard of a best, or of another rescue's scenes, loses neither" {
   tab = open_good_intentions()
-  save_elsewhere(tab, :good_intentions, the_eight(), is_heard: false)
+  save_elsewhere(tab, :good_intentions, good_intentions_scenes(), is_heard: false)
   save_elsewhere(tab, :good_intentions, [], is_heard: false)
-  save_elsewhere(tab, :cat_person, the_eight(), is_heard: false)
-  stage(tab, [scene("Crying, rumbling", :nothing)] + the_eight())
+  save_elsewhere(tab, :cat_person, good_intentions_scenes(), is_heard: false)
+  stage(tab, [scene("Crying, rumbling", :nothing)] + good_intentions_scenes())
   expect tab.is_visible("Rescued in 9 scenes. Par is 8.") and bests(tab)[0] == "8 Par"
   open_rescue(tab, "Cat person")
   expect tab.is_visible("8 scenes used")
@@ -155,11 +157,11 @@ test "a tab that hasn't heard of a best, or of another rescue's scenes, loses ne
 test "scenes that there was no room for are saved once there is" {
   tab = open_good_intentions()
   tab.set_storage_full(true)
-  stage(tab, the_eight()[..2])
+  stage(tab, good_intentions_scenes()[..2])
   expect tab.is_visible("Your changes couldn't be saved on this device.")
   tab.set_storage_full(false)
-  stage(tab, the_eight()[2..3])
-  expect saved_logbook(tab).record(:good_intentions).scenes == the_eight()[..3]
+  stage(tab, good_intentions_scenes()[2..3])
+  expect saved_logbook(tab).record(:good_intentions).scenes == good_intentions_scenes()[..3]
 }
 
 test "however three tabs take turns, a step changes only what its own tab has open" {
@@ -227,7 +229,7 @@ fn cut_the_end_off(tab: BrowserTab, key: Str, is_heard: Bool = true) -> Text {
 
 test "damaged rescues are owned up to in the list and in a rescue, and don't cost the game" {
   (rescuer, own) = (open_good_intentions(), open_tab("/"))
-  stage(rescuer, the_eight())
+  stage(rescuer, good_intentions_scenes())
   own.click("Feed")
   _ = cut_the_end_off(own, "rescues")
   own.reload()
@@ -243,10 +245,10 @@ test "a damaged game doesn't cost the rescues, and they leave it as it is" {
   tab = open_tab("/")
   give(tab, ["Feed"])
   open_rescue(tab, "Good intentions")
-  stage(tab, the_eight()[..1])
+  stage(tab, good_intentions_scenes()[..1])
   left = cut_the_end_off(tab, "game")
   tab.reload()
-  stage(tab, the_eight()[1..2])
+  stage(tab, good_intentions_scenes()[1..2])
   expect tab.count(role(:alert)) == 0 and tab.stored(:unsent, "game") == left
   tab.click("Back to my socks")
   expect tab.has_text(role(:alert), "Your saved game couldn't be read.")
@@ -260,7 +262,7 @@ type News = on_loading | heard | missed
 
 test "however a tab meets the damage, it's told before a scene replaces it, and a copy is kept" {
   tab = open_good_intentions()
-  stage(tab, the_eight()[..1])
+  stage(tab, good_intentions_scenes()[..1])
   if each(true, false) { tab.click("Try again") }
   news = each(News.all)
   left = cut_the_end_off(tab, "rescues", is_heard: news == :heard)
@@ -274,12 +276,12 @@ test "however a tab meets the damage, it's told before a scene replaces it, and 
   expect tab.stored(:unsent, "rescues") == left
 
   // This is the same scene as before, so the new save may be just what the damaged one was.
-  stage(tab, the_eight()[..1])
+  stage(tab, good_intentions_scenes()[..1])
   for either in [tab, other] {
     expect either.texts(css("[role=alert], .tally strong")) == ["1 scene used"]
   }
 
-  expect saved_logbook(tab).record(:good_intentions).scenes == the_eight()[..1]
+  expect saved_logbook(tab).record(:good_intentions).scenes == good_intentions_scenes()[..1]
   tab.click("Try again")
   expect tab.stored(:unsent, "rescues.replaced") == left
 }
@@ -298,11 +300,11 @@ test "a rescue goes on when there's no room to replace damaged rescues" {
   tab = open_good_intentions()
   tab.store(:unsent, "rescues", "moth holes")
   tab.set_storage_full(true)
-  stage(tab, the_eight()[..2])
+  stage(tab, good_intentions_scenes()[..2])
   expect tab.is_visible("2 scenes used")
   expect tab.is_visible("Your changes couldn't be saved on this device.")
   tab.set_storage_full(false)
-  stage(tab, the_eight()[2..3])
+  stage(tab, good_intentions_scenes()[2..3])
   tab.reload()
   expect tab.texts(css("[role=alert], .tally strong")) == ["3 scenes used"]
 }
@@ -340,7 +342,7 @@ fn save_of(rescue: Rescue, scenes: List<Example>, best_scenes: List<Example>) ->
 }
 
 test "every name in the saved rescues has to be there, and be one that's written" {
-  text = save_of(:good_intentions, the_eight()[..2], the_eight())
+  text = save_of(:good_intentions, good_intentions_scenes()[..2], good_intentions_scenes())
   expect open_logbook(text).logbook.best(:good_intentions) == 8
   for damaged in with_a_name_damaged(text) { expect open_logbook(damaged).is_damaged }
 }
@@ -410,6 +412,6 @@ test "a very long attempt opens, and can still be finished" {
 test "no clicking about in a rescue breaks the page" {
   set_time_limit(120s)
   tab = open_good_intentions()
-  stage(tab, the_eight()[..each(0, 8)])
+  stage(tab, good_intentions_scenes()[..each(0, 8)])
   tab.run_random_steps(60)
 }

@@ -1,8 +1,8 @@
 // What becomes of the player's game and rescues when storage lets the page down.
 import random
 import test_tabs { BrowserTab, css, open_tab }
-import ./rules/players { kind_move, moves_until }
-import ./visitor { give, open_after, open_rescue }
+import ./test_helpers/page_steps { give, open_after, open_rescue }
+import ./test_helpers/pretend_players { kind_move, moves_until }
 
 with test_tabs
 

@@ -8,12 +8,12 @@ import sha256 { sha256 }
 import test_tabs { BrowserTab, TabStorageArea, css, open_blank_tab, open_tab, role, wait }
 import ./cast { Character, name_of }
 import ./mobile { lay_out }
-import ./moths { with_a_name_damaged }
 import ./rules/family { Memory, habits_from }
 import ./rules/game { Phase }
-import ./rules/players { kind_move, moves_until, teaching_move }
 import ./rules/situation { Care, Example, Question, Situation }
-import ./visitor { give, open_after }
+import ./test_helpers/name_damage { with_a_name_damaged }
+import ./test_helpers/page_steps { give, open_after }
+import ./test_helpers/pretend_players { kind_move, moves_until, teaching_move }
 import ./words { clue, room_text }
 
 // Sixty days with mistakes, neglect, make-believe and a win. It stops partway through a day.

@@ -1,6 +1,8 @@
+import ../test_helpers/par_scenes {
+  corrections, done_right, scene, solution, good_intentions_scenes,
+}
+import ../test_helpers/pretend_players { kind_move, moves_until }
 import ./game { replay }
-import ./players { kind_move, moves_until }
-import ./solutions { corrections, done_right, scene, solution, the_eight }
 
 fn scores(attempt: Attempt) -> List<Int> {
   attempt.family.memories[..3].map(own => score(examples_in(own)))
@@ -19,19 +21,22 @@ test "each family starts as its sitter left it" {
   expect attempt.family.memories[0].size == memories and attempt.family.size() == socks
 }
 
-test "the eight rescue Good intentions, and then it takes no more scenes" {
-  expect scores(attempt_of(:good_intentions, the_eight()[..5])) == [60, 56, 32]
-  nearly = attempt_of(:good_intentions, the_eight()[..7])
+test "eight scenes rescue Good intentions, and then it takes no more scenes" {
+  expect scores(attempt_of(:good_intentions, good_intentions_scenes()[..5])) == [60, 56, 32]
+  nearly = attempt_of(:good_intentions, good_intentions_scenes()[..7])
   expect scores(nearly) == [60, 60, 64] and not nearly.is_done
-  done = attempt_of(:good_intentions, the_eight())
+  done = attempt_of(:good_intentions, good_intentions_scenes())
   expect scores(done) == [64, 64, 64] and done.is_done
-  expect attempt_of(:good_intentions, the_eight() + [scene("Crying", :feed)]) == done
+  expect attempt_of(:good_intentions, good_intentions_scenes() + [scene("Crying", :feed)]) == done
 }
 
 test "a wrong scene counts, and so does a repeated one" {
   wrong = scene("Crying, rumbling", :nothing)
   expect scores(attempt_of(:good_intentions, [wrong])) == [52, 24, 16]
-  done = attempt_of(:good_intentions, [each(wrong, the_eight()[0])] + the_eight())
+  done = attempt_of(
+    :good_intentions,
+    [each(wrong, good_intentions_scenes()[0])] + good_intentions_scenes(),
+  )
   expect done.is_done and done.scenes.size == 9
 }
 

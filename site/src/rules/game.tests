@@ -1,6 +1,6 @@
+import ../test_helpers/pretend_players { absent_move, kind_move, moves_until, teaching_move }
 import ./habits { Answer }
 import ./needs { is_met }
-import ./players { absent_move, kind_move, moves_until, teaching_move }
 
 fn kind_game(day: Int, phase: Phase) -> Game { replay(moves_until(day, phase, kind_move)) }
 

@@ -1,6 +1,6 @@
+import ../test_helpers/pretend_players { kind_move, moves_until }
 import ./family { Occasion }
 import ./game { replay }
-import ./players { kind_move, moves_until }
 import ./situation { Example }
 
 test "every trail from the youngest goes through cited examples of the same care, to the player" {

@@ -1,5 +1,5 @@
+import ../test_helpers/par_scenes { scene, solution, good_intentions_scenes }
 import ./attempt { attempt_of }
-import ./solutions { scene, solution, the_eight }
 
 fn save(edit logbook: Logbook, rescue: Rescue, scenes: [Example]) {
   seen = logbook.record(rescue).scenes
@@ -7,8 +7,8 @@ fn save(edit logbook: Logbook, rescue: Rescue, scenes: [Example]) {
 }
 
 test "a best is the fewest scenes of any finished attempt, in whichever order they came" {
-  nine = [scene("Crying, rumbling", :nothing)] + the_eight()
-  (first, second) = each((nine, the_eight()), (the_eight(), nine))
+  nine = [scene("Crying, rumbling", :nothing)] + good_intentions_scenes()
+  (first, second) = each((nine, good_intentions_scenes()), (good_intentions_scenes(), nine))
   var logbook = Logbook()
   save(edit logbook, :good_intentions, first[..7])
   expect logbook.best(:good_intentions) is none
@@ -32,16 +32,23 @@ test "each rescue has a record of its own, which reads back" {
 
 test "an attempt isn't saved over scenes that the player hadn't seen" {
   var logbook = Logbook()
-  save(edit logbook, :good_intentions, the_eight()[..2])
+  save(edit logbook, :good_intentions, good_intentions_scenes()[..2])
   before = copy logbook
-  expect not logbook.keep(attempt_of(:good_intentions, the_eight()), the_eight()[..each(0, 1, 7)])
+  expect not logbook.keep(
+    attempt_of(:good_intentions, good_intentions_scenes()),
+    good_intentions_scenes()[..each(0, 1, 7)],
+  )
   expect logbook == before
 }
 
 test "saved scenes that don't finish a rescue aren't a best, and don't keep a real one out" {
   var logbook = Logbook()
-  logbook.records[:good_intentions] = Record { scenes: [], best_scenes: the_eight()[..7] }
+  logbook.records[:good_intentions] = Record {
+    scenes: [],
+    best_scenes: good_intentions_scenes()[..7],
+  }
+
   expect logbook.best(:good_intentions) is none
-  save(edit logbook, :good_intentions, the_eight())
+  save(edit logbook, :good_intentions, good_intentions_scenes())
   expect logbook.best(:good_intentions) == 8
 }

@@ -1,8 +1,8 @@
 import test_tabs { BrowserTab, css, open_tab, role, wait }
-import ../rules/players { absent_move, kind_move, moves_until }
 import ../rules/situation { Example }
-import ../rules/solutions { scene }
-import ../visitor { give, kind_first_day, open_after, open_rescue, stage }
+import ../test_helpers/page_steps { give, kind_first_day, open_after, open_rescue, stage }
+import ../test_helpers/par_scenes { scene }
+import ../test_helpers/pretend_players { absent_move, kind_move, moves_until }
 
 with test_tabs
 

@@ -1,6 +1,6 @@
 import test_tabs { css, open_tab, wait }
-import ../rules/players { half_day_out, kind_move, moves_until }
-import ../visitor { give, open_after, open_rescue }
+import ../test_helpers/page_steps { give, open_after, open_rescue }
+import ../test_helpers/pretend_players { half_day_out, kind_move, moves_until }
 
 with test_tabs
 

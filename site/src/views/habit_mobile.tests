@@ -1,7 +1,7 @@
 import random
 import test_tabs { BoundingBox, BrowserTab, css, role, wait }
-import ../rules/players { careless_move, moves_until }
-import ../visitor { open_after }
+import ../test_helpers/page_steps { open_after }
+import ../test_helpers/pretend_players { careless_move, moves_until }
 
 with test_tabs
 

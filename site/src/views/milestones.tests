@@ -1,9 +1,9 @@
 import test_tabs { css }
 import ../rules/family { choose }
 import ../rules/game { replay }
-import ../rules/players { absent_move, moves_until, teaching_move }
 import ../rules/situation { Situation }
-import ../visitor { open_after }
+import ../test_helpers/page_steps { open_after }
+import ../test_helpers/pretend_players { absent_move, moves_until, teaching_move }
 import ../words { habit_text }
 
 with test_tabs

@@ -1,6 +1,6 @@
 import test_tabs { css, open_tab, role, wait }
-import ../rules/players { careless_move, kind_move, moves_until }
-import ../visitor { give, kind_first_day, open_after }
+import ../test_helpers/page_steps { give, kind_first_day, open_after }
+import ../test_helpers/pretend_players { careless_move, kind_move, moves_until }
 
 with test_tabs
 

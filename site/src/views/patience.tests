@@ -1,5 +1,5 @@
 import test_tabs { css, open_tab, role, wait }
-import ../visitor { give }
+import ../test_helpers/page_steps { give }
 
 with test_tabs
 

@@ -1,6 +1,6 @@
 import test_tabs { css, open_tab, role, wait }
-import ../rules/players { absent_move, half_day_out, kind_move, moves_until }
-import ../visitor { give, open_after }
+import ../test_helpers/page_steps { give, open_after }
+import ../test_helpers/pretend_players { absent_move, half_day_out, kind_move, moves_until }
 
 with test_tabs
 

@@ -1,7 +1,7 @@
 import test_tabs { css, open_tab, role, wait }
-import ../rules/players { moves_until, teaching_move }
-import ../rules/solutions { corrections, scene, solution, the_eight }
-import ../visitor { bests, open_after, open_rescue, set_scene, stage, standing }
+import ../test_helpers/page_steps { bests, open_after, open_rescue, set_scene, stage, standing }
+import ../test_helpers/par_scenes { corrections, scene, solution, good_intentions_scenes }
+import ../test_helpers/pretend_players { moves_until, teaching_move }
 
 with test_tabs
 
@@ -37,17 +37,17 @@ test "each rescue opens at the sitter's last bedtime, and doesn't give the habit
   expect tab.count(css(".unknown")) == 0
 }
 
-test "the eight rescue Good intentions at par, and then it takes no more scenes" {
+test "eight scenes rescue Good intentions at par, and then it takes no more scenes" {
   set_time_limit(120s)
   tab = open_tab("/")
   open_rescue(tab, "Good intentions")
-  stage(tab, the_eight()[..5])
+  stage(tab, good_intentions_scenes()[..5])
   expect standing(tab) == "60/64, 56/64, 32/64, 5 scenes used"
-  stage(tab, the_eight()[5..7])
+  stage(tab, good_intentions_scenes()[5..7])
   expect standing(tab) == "60/64, 60/64, 64/64, 7 scenes used"
   expect tab.texts(css(".prompt h2")) == ["Put this family right."]
 
-  set_scene(tab, the_eight()[7].situation)
+  set_scene(tab, good_intentions_scenes()[7].situation)
   tab.click("Cuddle")
   wait(3s)
   expect tab.texts(css(".prompt h2, .prompt p")) == [
@@ -73,7 +73,7 @@ test "a wrong scene counts, and Try again keeps the best, in whichever order it'
       expect standing(tab) == "52/64, 24/64, 16/64, 1 scene used"
     }
 
-    stage(tab, the_eight())
+    stage(tab, good_intentions_scenes())
     expect tab.is_visible("Rescued in {8 + Int(has_slip)} scenes. Par is 8.")
     tab.click("Try again")
     expect standing(tab) == "60/64, 25/64, 20/64, 0 scenes used" and tab.is_visible("18 memories")

@@ -1,7 +1,7 @@
 import test_tabs { css }
 import ../rules/game { Move }
 import ../rules/situation { Care }
-import ../visitor { open_after }
+import ../test_helpers/page_steps { open_after }
 
 with test_tabs
 

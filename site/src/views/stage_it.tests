@@ -1,8 +1,8 @@
 import test_tabs { BrowserTab, css, open_tab, role }
 import ../rules/game { Phase }
-import ../rules/players { kind_move, moves_until, teaching_move }
-import ../rules/solutions { the_eight }
-import ../visitor { give, open_after, open_rescue, stage, standing }
+import ../test_helpers/page_steps { give, open_after, open_rescue, stage, standing }
+import ../test_helpers/par_scenes { good_intentions_scenes }
+import ../test_helpers/pretend_players { kind_move, moves_until, teaching_move }
 
 with test_tabs
 
@@ -84,7 +84,7 @@ test "the player's own game offers it at bedtime alone" {
 test "a rescue doesn't offer it while a scene is on the stage, or once it's done" {
   tab = open_after(moves_until(2, :bedtime, kind_move))
   open_rescue(tab, "Good intentions")
-  if each(true, false) { tab.click("Feed") } else { stage(tab, the_eight()) }
+  if each(true, false) { tab.click("Feed") } else { stage(tab, good_intentions_scenes()) }
   tab.click(css(".readiness button"))
   expect tab.count(css(".deed")) > 0 and offers(tab) == 0
 }

@@ -1,8 +1,8 @@
 import test_tabs { css, open_tab, role, wait }
 import ../rules/game { replay }
-import ../rules/players { absent_move, kind_move, moves_until }
-import ../rules/solutions { scene }
-import ../visitor { give, open_after, open_rescue, stage }
+import ../test_helpers/page_steps { give, open_after, open_rescue, stage }
+import ../test_helpers/par_scenes { scene }
+import ../test_helpers/pretend_players { absent_move, kind_move, moves_until }
 import ../words { habit_text, occasion_text, situation_text }
 
 with test_tabs

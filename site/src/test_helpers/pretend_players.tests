@@ -1,8 +1,8 @@
-// Pretend players, for other tests to use.
-import ./game { Game, Move, Phase, replay }
-import ./needs { need_in }
-import ./report { muddles }
-import ./situation { Care, Example }
+// Ways of playing, which give a test the moves for any point in a game.
+import ../rules/game { Game, Move, Phase, replay }
+import ../rules/needs { need_in }
+import ../rules/report { muddles }
+import ../rules/situation { Care, Example }
 
 // Always gives the pet what it needs, but never plays make-believe.
 pub fn kind_move(game: Game) -> Move {

@@ -1,9 +1,9 @@
-// The ticket's ways to finish each rescue at par, for other tests to use.
-import ./family { examples_in }
-import ./learning { last_words }
-import ./needs { is_met, need_in }
-import ./sitter { Rescue, left_by_sitter }
-import ./situation { Care, Example, Situation, all_situations }
+// A way to finish each rescue at par.
+import ../rules/family { examples_in }
+import ../rules/learning { last_words }
+import ../rules/needs { is_met, need_in }
+import ../rules/sitter { Rescue, left_by_sitter }
+import ../rules/situation { Care, Example, Situation, all_situations }
 import ../words { situation_text }
 
 // The situation is written as on the page, as in "Crying, rumbling".
@@ -16,7 +16,8 @@ pub fn done_right(situation: Situation) -> Example {
   Example { situation, care: need_in(situation).care }
 }
 
-pub fn the_eight() -> List<Example> {
+// These eight finish Good intentions, and no fewer would.
+pub fn good_intentions_scenes() -> List<Example> {
   [
     scene("Crying, rumbling", :feed),
     scene("Fidgeting, dark", :play),
@@ -40,7 +41,7 @@ pub fn corrections(rescue: Rescue) -> List<Example> {
 
 pub fn solution(rescue: Rescue) -> List<Example> {
   further: List<Example> = match rescue {
-    :good_intentions => return the_eight()
+    :good_intentions => return good_intentions_scenes()
     :early_to_bed | :under_the_covers => [scene("Crying", :cuddle)]
     :never_a_dull_moment => [
       scene("Crying, dark", :cuddle),

@@ -1,9 +1,9 @@
 // Steps that the page tests share.
 import json
 import test_tabs { BrowserTab, css, open_tab, role }
-import ./rules/game { Move }
-import ./rules/situation { Example, Situation }
-import ./words { care_title }
+import ../rules/game { Move }
+import ../rules/situation { Example, Situation }
+import ../words { care_title }
 
 pub const kind_first_day: List<Text> = ["Feed", "Play", "Cuddle", "Do nothing", "Feed", "Tuck in"]
 

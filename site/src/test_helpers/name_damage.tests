@@ -1,4 +1,4 @@
-// Ways to damage a save that leave it as JSON, for other tests to use.
+// Ways to damage a save that leave it as JSON.
 
 // Where the member or item that begins at `start` ends.
 fn end_of(text: Str, start: Int) -> Int {
@@ -20,7 +20,7 @@ pub fn with_a_name_damaged(text: Str) -> List<Text> {
     (before, rest, end) = (text[..at], text[at..], end_of(text, at))
     damaged.push("{before}\"x{rest[1..]}")
     if not text[at..end].has(':') { continue }
-    damaged.push("{before}\"is_stand_in\":false,{rest}")
+    damaged.push("{before}\"never_written\":false,{rest}")
     damaged.push("{before}{text[end..]}".replace(",,", ",").replace(`{,`, `{`).replace(`,}`, `}`))
   }
 
