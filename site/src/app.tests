@@ -1,6 +1,8 @@
 import test_tabs { BrowserTab, css, open_tab, role, wait }
 import ./rules/game { Phase }
-import ./test_helpers/page_steps { give, kind_first_day, open_after, open_rescue }
+import ./test_helpers/page_steps {
+  give, kind_first_day, open_after, open_rescue, read_scene, confirm_start_over,
+}
 import ./test_helpers/pretend_players { kind_move, moves_until, teaching_move }
 
 with test_tabs
@@ -64,8 +66,7 @@ test "starting over asks first" {
   tab.click("Start over")
   tab.click("Cancel")
   expect tab.count(css(".stage .sock")) == 2
-  tab.click("Start over")
-  tab.click("Wash them")
+  confirm_start_over(tab)
   expect tab.count(css(".stage .sock")) == 1
   tab.reload()
   expect tab.texts(css(".clock")) == ["Day 1 · Sunrise"]
@@ -171,8 +172,7 @@ test "a game after starting over looks just like a first game" {
   tab = open_after(moves_until(4, each(Phase.asking, Phase.bedtime), kind_move))
   tab.click(role(:tab, "Lint"))
   if tab.is_visible(role(:checkbox, "Cat")) { tab.click(role(:checkbox, "Cat")) } else { wait(21s) }
-  tab.click("Start over")
-  tab.click("Wash them")
+  confirm_start_over(tab)
 
   fresh = open_tab("/", browser: "another")
   while not fresh.is_visible("Lights out") {
@@ -203,8 +203,7 @@ test "on a phone the trees come straight after the controls, and Stage it shows 
   tab.click("Stage it: memory 1")
   scene = tab.bounding_box(role(:group, "The scene"))
   expect 0.0 <= scene.y <= 800.0 - scene.height
-  expect tab.texts(css(".signal[aria-pressed=true], label:has(:checked)"))
-    == ["crying", "Rumbling", "Cat"]
+  expect read_scene(tab) == "Crying, rumbling, cat"
   expect tab.is_visible(if is_rescue { "0 scenes used" } else { "3 scenes left tonight" })
 }
 

@@ -1,29 +1,24 @@
-import json
-import test_tabs { BrowserTab, css, open_tab }
-import ./test_helpers/page_steps { give, open_after, open_rescue }
+import test_tabs { BrowserTab, open_tab }
+import ./test_helpers/page_steps { give, open_after, open_good_intentions, open_rescue, read_scene }
 import ./test_helpers/pretend_players { kind_move, moves_until, teaching_move }
+import ./test_helpers/stored_saves { game_text }
 
 with test_tabs
 
 const odd_scene = Situation { signal: :humming, is_dark: true }
 
-fn picked(tab: BrowserTab) -> List<Text> {
-  tab.texts(css(".signal[aria-pressed=true], .choices label:has(:checked)"))
-}
-
 fn pick_odd_scene(tab: BrowserTab) {
   page_steps.set_scene(tab, odd_scene)
-  expect picked(tab) == ["humming", "Dark"]
+  expect read_scene(tab) == "Humming, dark"
 }
 
 test "Try again leaves plain Crying, whether or not a scene has been used" {
-  tab = open_tab("/")
-  open_rescue(tab, "Good intentions")
+  tab = open_good_intentions()
   for used in [0, 1] {
     give(tab, List.filled(used, Text("Cuddle")))
     pick_odd_scene(tab)
     tab.click("Try again")
-    expect picked(tab) == ["crying"] and tab.is_visible("0 scenes used")
+    expect read_scene(tab) == "Crying" and tab.is_visible("0 scenes used")
   }
 }
 
@@ -47,7 +42,7 @@ test "a rescue's scene starts afresh just when that family changes, whichever ta
     }
   }
 
-  expect picked(tab).join(", ") == if change == :other_rescue { "humming, Dark" } else { "crying" }
+  expect read_scene(tab) == if change == :other_rescue { "Humming, dark" } else { "Crying" }
 }
 
 test "a tab that catches up with a later scene of the game starts it as a new tab would" {
@@ -58,6 +53,6 @@ test "a tab that catches up with a later scene of the game starts it as a new ta
     evening + [:pretend(Example { situation: odd_scene, care: :nothing }), :go_on],
     moves_until(3, :bedtime, teaching_move),
   )
-  tab.store(:unsent, "game", json.fill(`{"moves":?}`, later))
-  expect picked(tab) == picked(open_tab("/"))
+  tab.store(:unsent, "game", game_text(later))
+  expect read_scene(tab) == read_scene(open_tab("/"))
 }

@@ -1,6 +1,6 @@
 // A page test can't set the browser's font size, so test/reach.mjs tries that, on every screen.
 import test_tabs { BrowserTab, css, open_blank_tab, wait }
-import ./test_helpers/page_steps { give, open_rescue }
+import ./test_helpers/page_steps { give, only_meals, open_rescue }
 
 with test_tabs
 
@@ -23,7 +23,7 @@ fn whole_controls(tab: BrowserTab) -> Int {
 test "a day can be played to its end on a narrow phone" {
   set_time_limit(120s)
   tab = open_phone(each(195, 260, 320))
-  give(tab, List.filled(6, Text("Feed")))
+  give(tab, only_meals)
   tab.tap("Start the day")
   expect whole_controls(tab) == 5 + 1
   tab.tap("Call the sitter")

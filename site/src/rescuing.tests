@@ -3,30 +3,16 @@ import test_tabs { BrowserTab, css, open_tab, role, wait }
 import ./rules/situation { Care, all_situations }
 import ./test_helpers/name_damage { with_a_name_damaged }
 import ./test_helpers/page_steps {
-  bests, give, open_after, list_rescues, open_rescue, stage, standing,
+  bests, give, list_rescues, move_on, open_after, open_good_intentions, open_rescue, stage,
+  standing, confirm_start_over,
 }
 import ./test_helpers/par_scenes { done_right, scene, solution, good_intentions_scenes }
 import ./test_helpers/pretend_players { kind_move, moves_until }
+import ./test_helpers/stored_saves {
+  News, rescues_notice, save_elsewhere, saved_logbook, unsaved_notice,
+}
 
 with test_tabs
-
-fn open_good_intentions() -> BrowserTab {
-  tab = open_tab("/")
-  open_rescue(tab, "Good intentions")
-  tab
-}
-
-fn saved_logbook(tab: BrowserTab) -> Logbook {
-  json.decode<Save>(tab.stored(:unsent, "rescues") else return Logbook()).logbook
-}
-
-// Saves an attempt as another tab would.
-fn save_elsewhere(tab: BrowserTab, rescue: Rescue, scenes: [Example], is_heard: Bool) {
-  var newer = saved_logbook(tab)
-  before = newer.record(rescue).scenes
-  expect newer.keep(attempt_of(rescue, scenes), before)
-  tab.store(:unsent, "rescues", json.encode(Save { logbook: newer }), is_heard: is_heard)
-}
 
 test "a rescue and the player's own game each outlast whatever is done in the other" {
   tab = open_tab("/")
@@ -39,8 +25,7 @@ test "a rescue and the player's own game each outlast whatever is done in the ot
   tab.click("Back to my socks")
   expect tab.texts(css(".clock, .readiness button")) == ["Day 1 · Morning", "1 memory"]
   expect tab.count(css(".unknown")) == 6
-  tab.click("Start over")
-  tab.click("Wash them")
+  confirm_start_over(tab)
   open_rescue(tab, "Good intentions")
   expect standing(tab) == "60/64, 56/64, 32/64, 5 scenes used"
 }
@@ -158,7 +143,7 @@ test "scenes that there was no room for are saved once there is" {
   tab = open_good_intentions()
   tab.set_storage_full(true)
   stage(tab, good_intentions_scenes()[..2])
-  expect tab.is_visible("Your changes couldn't be saved on this device.")
+  expect tab.is_visible(unsaved_notice)
   tab.set_storage_full(false)
   stage(tab, good_intentions_scenes()[2..3])
   expect saved_logbook(tab).record(:good_intentions).scenes == good_intentions_scenes()[..3]
@@ -181,10 +166,7 @@ test "however three tabs take turns, a step changes only what its own tab has op
         tab.press("{1 + rng.below(5)}")
         if can_care and opened is some(chosen) { used[Int(chosen)] += 1 }
       }
-      4..=6 => if ["Skip", "Next", "Lights out"].first_where(it => tab.is_visible(it))
-          is some(label) {
-        tab.click(label)
-      }
+      4..=6 => move_on(tab)
       7 | 8 => {
         chosen = Rescue.all[1 + rng.below(2)]
         open_rescue(tab, chosen.title)
@@ -194,8 +176,7 @@ test "however three tabs take turns, a step changes only what its own tab has op
         tab.click("Try again")
         used[Int(chosen)] = 0
       } else {
-        tab.click("Start over")
-        tab.click("Wash them")
+        confirm_start_over(tab)
       }
       10 => if opened is not none {
         tab.click("Back to my socks")
@@ -218,8 +199,6 @@ test "however three tabs take turns, a step changes only what its own tab has op
   }
 }
 
-const notice = "Your saved rescues couldn't be read, so they've started afresh."
-
 // Returns what's left.
 fn cut_the_end_off(tab: BrowserTab, key: Str, is_heard: Bool = true) -> Text {
   text = tab.stored(:unsent, key) else panic("nothing is saved there")
@@ -235,9 +214,9 @@ test "damaged rescues are owned up to in the list and in a rescue, and don't cos
   own.reload()
   expect own.is_visible("1 memory") and own.count(role(:alert)) == 0
   list_rescues(own)
-  expect own.texts(role(:alert)) == [notice] and own.count(css("td", text: "None yet")) == 5
+  expect own.texts(role(:alert)) == [rescues_notice] and own.count(css("td", text: "None yet")) == 5
   own.click(role(:button, "Good intentions"))
-  expect own.texts(role(:alert)) == [notice]
+  expect own.texts(role(:alert)) == [rescues_notice]
   expect standing(own) == "60/64, 25/64, 20/64, 0 scenes used" and own.screen() == rescuer.screen()
 }
 
@@ -252,13 +231,10 @@ test "a damaged game doesn't cost the rescues, and they leave it as it is" {
   expect tab.count(role(:alert)) == 0 and tab.stored(:unsent, "game") == left
   tab.click("Back to my socks")
   expect tab.has_text(role(:alert), "Your saved game couldn't be read.")
-  tab.click("Start over")
-  tab.click("Wash them")
+  confirm_start_over(tab)
   open_rescue(tab, "Good intentions")
   expect tab.is_visible("2 scenes used")
 }
-
-type News = on_loading | heard | missed
 
 test "however a tab meets the damage, it's told before a scene replaces it, and a copy is kept" {
   tab = open_good_intentions()
@@ -270,7 +246,7 @@ test "however a tab meets the damage, it's told before a scene replaces it, and 
   if news == :missed { tab.click("Feed") }
   other = open_good_intentions()
   for either in [tab, other] {
-    expect either.texts(css("[role=alert], .tally strong")) == [notice, "0 scenes used"]
+    expect either.texts(css("[role=alert], .tally strong")) == [rescues_notice, "0 scenes used"]
   }
 
   expect tab.stored(:unsent, "rescues") == left
@@ -289,7 +265,7 @@ test "however a tab meets the damage, it's told before a scene replaces it, and 
 test "Try again replaces damaged rescues too, for every tab" {
   (tab, other) = (open_good_intentions(), open_good_intentions())
   tab.store(:unsent, "rescues", "moth holes")
-  expect tab.texts(role(:alert)) == [notice]
+  expect tab.texts(role(:alert)) == [rescues_notice]
   tab.click("Try again")
   expect tab.count(role(:alert)) == 0 and other.count(role(:alert)) == 0
   tab.reload()
@@ -302,7 +278,7 @@ test "a rescue goes on when there's no room to replace damaged rescues" {
   tab.set_storage_full(true)
   stage(tab, good_intentions_scenes()[..2])
   expect tab.is_visible("2 scenes used")
-  expect tab.is_visible("Your changes couldn't be saved on this device.")
+  expect tab.is_visible(unsaved_notice)
   tab.set_storage_full(false)
   stage(tab, good_intentions_scenes()[2..3])
   tab.reload()
@@ -313,7 +289,7 @@ test "text that isn't a save of the rescues gets the notice, even if it's JSON" 
   tab = open_tab("/")
   tab.store(:unsent, "rescues", each("", `{}`, `{"moves":[]}`, `{"logbook":{"recrods":[]}}`))
   list_rescues(tab)
-  expect tab.texts(role(:alert)) == [notice]
+  expect tab.texts(role(:alert)) == [rescues_notice]
 }
 
 test "rescues with a misspelled name start afresh, and the game is as it was" {
@@ -325,7 +301,7 @@ test "rescues with a misspelled name start afresh, and the game is as it was" {
   text = tab.stored(:unsent, "rescues") else panic("nothing is saved")
   tab.store(:unsent, "rescues", text.replace("is_rumbling", "is_rumblinx"), is_heard: false)
   tab.reload()
-  expect tab.texts(role(:alert)) == [notice]
+  expect tab.texts(role(:alert)) == [rescues_notice]
   expect standing(tab) == "60/64, 25/64, 20/64, 0 scenes used"
   tab.click("Back to my socks")
   expect tab.texts(css("[role=alert], .clock, .readiness button"))

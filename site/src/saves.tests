@@ -1,30 +1,24 @@
 // What becomes of the player's game and rescues when storage lets the page down.
 import random
 import test_tabs { BrowserTab, css, open_tab }
-import ./test_helpers/page_steps { give, open_after, open_rescue }
+import ./test_helpers/page_steps {
+  give, only_meals, open_after, open_rescue, open_second_morning, confirm_start_over,
+}
 import ./test_helpers/pretend_players { kind_move, moves_until }
+import ./test_helpers/stored_saves { unsaved_notice }
 
 with test_tabs
-
-const unsaved = "Your changes couldn't be saved on this device."
-
-fn open_second_morning() -> BrowserTab {
-  tab = open_tab("/")
-  give(tab, List.filled(6, Text("Feed")))
-  tab.click("Start the day")
-  tab
-}
 
 fn fail_to_feed(tab: BrowserTab) {
   tab.set_storage_full(true)
   tab.click("Feed")
   tab.click("Skip")
-  expect tab.is_visible(unsaved)
+  expect tab.is_visible(unsaved_notice)
   tab.set_storage_full(false)
 }
 
 test "after a failed save, a tab catches up with another's game, and saves from there" {
-  (tab, other) = (open_second_morning(), open_tab("/"))
+  (tab, other) = (open_second_morning(only_meals), open_tab("/"))
   fail_to_feed(tab)
   other.click("Call the sitter")
   other.close()
@@ -36,10 +30,10 @@ test "after a failed save, a tab catches up with another's game, and saves from 
 }
 
 test "a tab keeps what it failed to save, if no other tab has saved" {
-  tab = open_second_morning()
+  tab = open_second_morning(only_meals)
   fail_to_feed(tab)
   for label in ["Next", "Call the sitter"] { tab.click(label) }
-  expect not tab.is_visible(unsaved)
+  expect not tab.is_visible(unsaved_notice)
   tab.reload()
   expect tab.is_visible("Day 2 · Make-believe")
   expect tab.texts(css(".pair strong"))[0] == "You and sitter"
@@ -75,8 +69,7 @@ fn play_at_random(tab: BrowserTab, edit rng: random.Rng) {
   } else if tab.is_visible("Try again") {
     tab.click("Try again")
   } else {
-    tab.click("Start over")
-    tab.click("Wash them")
+    confirm_start_over(tab)
   }
 }
 
@@ -98,14 +91,14 @@ test "however tabs take turns while storage fills and empties, a move is saved o
     play_at_random(tab, edit rng)
     witness.reload()
     saved = progress(witness)
-    expect progress(tab) == saved or (is_full and tab.is_visible(unsaved))
-    expect is_full or not tab.is_visible(unsaved)
+    expect progress(tab) == saved or (is_full and tab.is_visible(unsaved_notice))
+    expect is_full or not tab.is_visible(unsaved_notice)
     expect saved == before or tabs.all(either => progress(either) == saved)
   }
 }
 
 test "a tab with an unsaved move finds out what it missed, and doesn't save over that" {
-  tab = open_second_morning()
+  tab = open_second_morning(only_meals)
   fail_to_feed(tab)
   (text, shown) = each(
     (`{"moves":[{"care":"play"},"go_on"]}`, "Day 1 · Morning"),

@@ -12,8 +12,11 @@ import ./rules/family { Memory, habits_from }
 import ./rules/game { Phase }
 import ./rules/situation { Care, Example, Question, Situation }
 import ./test_helpers/name_damage { with_a_name_damaged }
-import ./test_helpers/page_steps { give, open_after }
+import ./test_helpers/page_steps { give, move_on, open_after, confirm_start_over }
 import ./test_helpers/pretend_players { kind_move, moves_until, teaching_move }
+import ./test_helpers/stored_saves {
+  News, game_notice, game_text, moves_in, saved_moves, unsaved_notice,
+}
 import ./words { clue, room_text }
 
 // Sixty days with mistakes, neglect, make-believe and a win. It stops partway through a day.
@@ -54,7 +57,7 @@ fn summary(game: Game, day: Int) -> Text {
 }
 
 test "every sock in a long save remembers just what it did when that was saved" {
-  game = replay(json.decode<Save>(long_save).moves)
+  game = replay(moves_in(long_save))
   expect (game.day, game.hour) == (60, 2) and game.phase == :watching
   expect game.won_on == 9
   lines = remembered.lines()
@@ -70,7 +73,7 @@ test "the page grows the same family from a long save, and adds to that save" wi
   expect tab.texts(css(".clock")) == ["Day 60 · Noon"]
   expect tab.texts(css(".goal")) == ["They first got through a whole day on day 9."]
 
-  for generation, own in replay(json.decode<Save>(long_save).moves).family.memories {
+  for generation, own in replay(moves_in(long_save)).family.memories {
     tab.click(role(:tab, name_of(generation)))
     expect tab.texts(css(".readiness button")) == ["{386 - 6 * generation} memories"]
     habits = habits_from(own) else panic("every sock has been cared for")
@@ -83,10 +86,6 @@ test "the page grows the same family from a long save, and adds to that save" wi
 
   tab.click("Next")
   expect tab.stored(:unsent, "game") == long_save.replace("\n", "").replace(`]}`, `,"go_on"]}`)
-}
-
-fn saved_moves(tab: BrowserTab) -> List<Move> {
-  json.decode<Save>(tab.stored(:unsent, "game") else panic("nothing is saved")).moves
 }
 
 // Each sock's situation, as the stage shows it.
@@ -131,10 +130,7 @@ test "two tabs record each press once, with what was on show, however they take 
     can_care = tab.count(css(".cares button:not([disabled])")) > 0
     match step {
       :press(care) => tab.press("{Int(care) + 1}")
-      :go_on => if ["Skip", "Next", "Lights out"].first_where(it => tab.is_visible(it))
-          is some(label) {
-        tab.click(label)
-      }
+      :go_on => move_on(tab)
       :change_scene => if tab.is_visible(role(:checkbox, "Cat")) {
         tab.click(role(:checkbox, "Cat"))
       }
@@ -174,8 +170,7 @@ test "starting over in the middle of another tab's round leaves nothing of it" w
   playing.click("Feed")
   playing.click(role(:tab, "Tuft"))
   playing.click("6 memories")
-  washing.click("Start over")
-  washing.click("Wash them")
+  confirm_start_over(washing)
   wait(5s)
   expect playing.is_visible("Nothing has happened yet.")
   playing.click("Close")
@@ -187,7 +182,7 @@ test "a tab that's behind doesn't save its old game over a newer one" with test_
   tab = open_tab("/")
   give(tab, ["Feed"])
   newer = moves_until(4, :watching, kind_move)
-  tab.store(:unsent, "game", json.encode(Save { moves: newer }), is_heard: false)
+  tab.store(:unsent, "game", game_text(newer), is_heard: false)
   if each(true, false) { tab.click("Play") } else { wait(21s) }
   expect saved_moves(tab) == newer
   expect tab.texts(css(".clock, .prompt h2")) == ["Day 4 · Sunrise", "Just right."]
@@ -210,7 +205,7 @@ test "wherever a tab was left, its next press only brings it up to date" with te
 
   // The other tab has played on, or started over, or got just as far with a different family.
   newer = each(won, List<Move>(), [Move.care(:nothing)] + left[1..])
-  tab.store(:unsent, "game", json.encode(Save { moves: newer }), is_heard: false)
+  tab.store(:unsent, "game", game_text(newer), is_heard: false)
   tab.click(press)
   expect saved_moves(tab) == newer
   expect tab.screen() == open_tab("/").screen()
@@ -221,7 +216,7 @@ test "moves that there was no room for are saved once there is" with test_tabs {
   give(tab, ["Feed"])
   tab.set_storage_full(true)
   give(tab, ["Play"])
-  expect tab.is_visible("Your changes couldn't be saved on this device.")
+  expect tab.is_visible(unsaved_notice)
   tab.set_storage_full(false)
   tab.click("Cuddle")
   expect saved_moves(tab) == [:care(:feed), :go_on, :care(:play), :go_on, :care(:cuddle)]
@@ -233,7 +228,7 @@ test "a second tab keeps up with a long game" with test_tabs {
   played = moves_until(100, :bedtime, kind_move)
   tab = open_after(played[..played.size - 200])
   for count in played.size - 200..=played.size {
-    tab.store(:unsent, "game", json.encode(Save { moves: played[..count] }))
+    tab.store(:unsent, "game", game_text(played[..count]))
   }
 
   expect tab.texts(css(".clock, .readiness button")) == ["Day 100 · Make-believe", "600 memories"]
@@ -254,8 +249,7 @@ test "a game from the first release doesn't come back after starting over" with 
   tab.visit("/")
   other = open_tab("/")
   expect other.texts(css(".clock")) == ["Day 1 · Morning"]
-  tab.click("Start over")
-  tab.click("Wash them")
+  confirm_start_over(tab)
   tab.reload()
   for either in [tab, other] { expect either.texts(css(".clock")) == ["Day 1 · Sunrise"] }
 }
@@ -273,13 +267,12 @@ test "no key makes a move by repeating, in any phase" with test_tabs {
   tab.key_down(key)
   for phase in Phase.all {
     played = moves_until(if phase == :celebrating { 5 } else { 2 }, phase, teaching_move)
-    tab.store(:unsent, "game", json.encode(Save { moves: played }))
+    tab.store(:unsent, "game", game_text(played))
     tab.key_repeat(key)
     expect saved_moves(tab) == played
   }
 }
 
-const notice = "Your saved game couldn't be read. If you play on, this game takes its place."
 const cut_off = `{"moves":[{"care":"fe`
 const one_meal = `{"moves":[{"care":"feed"},"go_on"]}`
 
@@ -292,7 +285,7 @@ fn open_on(newer: Str?, older: Str? = none) -> BrowserTab {
   tab
 }
 
-fn shows_notice(tab: BrowserTab) -> Bool { tab.texts(role(:alert)).has(notice) }
+fn shows_notice(tab: BrowserTab) -> Bool { tab.texts(role(:alert)).has(game_notice) }
 
 fn is_stored_anywhere(tab: BrowserTab, text: Str) -> Bool {
   [TabStorageArea.unsent, :local].any(area => {
@@ -302,7 +295,7 @@ fn is_stored_anywhere(tab: BrowserTab, text: Str) -> Bool {
 
 test "a damaged save has a notice until a move replaces it, and that keeps a copy" with test_tabs {
   tab = open_on(cut_off)
-  expect tab.texts(css("[role=alert], .clock")) == [notice, "Day 1 · Sunrise"]
+  expect tab.texts(css("[role=alert], .clock")) == [game_notice, "Day 1 · Sunrise"]
   wait(1m)
   tab.reload()
   expect shows_notice(tab) and tab.stored(:unsent, "game") == cut_off
@@ -321,8 +314,7 @@ test "starting over takes the notice from every tab, and canceling doesn't" with
   tabs[0].click("Start over")
   tabs[0].click("Cancel")
   for tab in tabs { expect shows_notice(tab) }
-  tabs[0].click("Start over")
-  tabs[0].click("Wash them")
+  confirm_start_over(tabs[0])
   for tab in tabs { expect not shows_notice(tab) }
 }
 
@@ -349,7 +341,6 @@ fn damaged_text(tab: BrowserTab) -> Text? {
 }
 
 type Past = untouched | first_release | washed | clock_running
-type News = on_loading | heard | missed
 type Deed = waiting | caring | washing
 
 test "however a save is damaged, every tab says so until a player who was told replaces it"
@@ -381,10 +372,7 @@ test "however a save is damaged, every tab says so until a player who was told r
   match deed {
     :waiting => wait(1m)
     :caring => tab.click("Cuddle")
-    :washing => {
-      tab.click("Start over")
-      tab.click("Wash them")
-    }
+    :washing => confirm_start_over(tab)
   }
 
   if deed == :waiting or (deed == :caring and news == :missed) {
@@ -400,12 +388,7 @@ test "however a save is damaged, every tab says so until a player who was told r
 test "the notice stays while there's no room to replace a damaged save" with test_tabs {
   tab = if each(true, false) { open_on(cut_off) } else { open_on(none, older: cut_off) }
   tab.set_storage_full(true)
-  if each(true, false) {
-    tab.click("Start over")
-    tab.click("Wash them")
-  } else {
-    give(tab, ["Feed"])
-  }
+  if each(true, false) { confirm_start_over(tab) } else { give(tab, ["Feed"]) }
 
   tab.set_storage_full(false)
   wait(1m)
@@ -421,7 +404,7 @@ test "a save with a wrong name, a missing one or an impossible move is damaged" 
     `{"moves":[{"care":"feed"},{"care":"play"},"go_on"]}`,
   )
   tab = if each(true, false) { open_on(text) } else { open_on(none, older: text) }
-  expect tab.texts(css("[role=alert], .clock")) == [notice, "Day 1 · Sunrise"]
+  expect tab.texts(css("[role=alert], .clock")) == [game_notice, "Day 1 · Sunrise"]
   tab.click("Feed")
   expect not shows_notice(tab) and is_stored_anywhere(tab, text)
   expect saved_moves(tab) == [:care(:feed)]
@@ -439,7 +422,7 @@ test "under a save with an impossible move is the game that stood before it" wit
   text = `{"moves":[{"care":"feed"},"go_on",{"care":"play"},"go_on","sleep"]}`
   tab = if each(true, false) { open_on(one_meal) } else { open_on(text, older: one_meal) }
   tab.store(:unsent, "game", text)
-  expect tab.texts(css("[role=alert], .clock")) == [notice, "Day 1 · Morning"]
+  expect tab.texts(css("[role=alert], .clock")) == [game_notice, "Day 1 · Morning"]
   tab.click("Cuddle")
   expect saved_moves(tab) == [:care(:feed), :go_on, :care(:cuddle)]
   expect tab.stored(:unsent, "game.unread") == text
@@ -453,7 +436,7 @@ fn loaded(text: Str) -> Held {
 
 test "every name in a save has to be there, and be one that's written" (scene: Example) {
   moves = moves_until(2, :asking, kind_move) + [:call_sitter, :pretend(scene), :go_on, :sleep]
-  text = json.encode(Save { moves })
+  text = game_text(moves)
   expect loaded(text).game == replay(moves) and not loaded(json.pretty(text)).is_damaged
   for damaged in with_a_name_damaged(text) { expect loaded(damaged).is_damaged }
 }
@@ -483,8 +466,8 @@ test "a save is damaged just when one of its moves couldn't have been made" (
   if added is some(move) { moves.insert(at % played.size, move) }
 
   seen = played[..already_seen % played.size]
-  var tab = loaded(json.encode(Save { moves: seen }))
-  tab.load(json.encode(Save { moves }))
+  var tab = loaded(game_text(seen))
+  tab.load(game_text(moves))
   expect tab.is_damaged != could_be_played(moves)
   expect tab.save.moves == if tab.is_damaged { seen } else { moves[..] }
   expect tab.game == replay(tab.save.moves)

@@ -1,19 +1,14 @@
 import test_tabs { BrowserTab, css, open_tab, role, wait }
 import ../rules/situation { Example }
-import ../test_helpers/page_steps { give, kind_first_day, open_after, open_rescue, stage }
+import ../test_helpers/page_steps {
+  give, kind_first_day, open_after, open_rescue, open_second_morning, stage,
+}
 import ../test_helpers/par_scenes { scene }
 import ../test_helpers/pretend_players { absent_move, kind_move, moves_until }
 
 with test_tabs
 
 const call = "Call the sitter"
-
-fn second_morning() -> BrowserTab {
-  tab = open_tab("/")
-  give(tab, kind_first_day)
-  tab.click("Start the day")
-  tab
-}
 
 fn next_morning(tab: BrowserTab) {
   tab.click("Lights out")
@@ -55,7 +50,7 @@ test "the sitter is offered from day 2, just while Argyle is waiting in the play
 }
 
 test "calling the sitter goes straight to make-believe, with the day filled in" {
-  tab = second_morning()
+  tab = open_second_morning(kind_first_day)
   tab.click(call)
   expect tab.is_visible("Day 2 · Make-believe") and tab.is_visible("3 scenes left tonight")
   expect tab.count(css(".gift, .outcomes li, .is-blank")) == 0
@@ -67,7 +62,7 @@ test "calling the sitter goes straight to make-believe, with the day filled in" 
 }
 
 test "calling the sitter at noon leaves the morning as it was played" {
-  tab = second_morning()
+  tab = open_second_morning(kind_first_day)
   give(tab, ["Do nothing", "Do nothing"])
   tab.click(call)
   expect mind_of(tab, "Bobbin") == ["6 memories", "17 of 64"]
@@ -78,7 +73,7 @@ test "calling the sitter at noon leaves the morning as it was played" {
 
 test "with the sitter every day and no scenes, the win comes on day 17" {
   set_time_limit(120s)
-  tab = second_morning()
+  tab = open_second_morning(kind_first_day)
   for day in 2..17 {
     expect tab.is_visible("Day {day} · Sunrise")
     tab.click(call)
@@ -98,7 +93,7 @@ test "with the sitter every day and no scenes, the win comes on day 17" {
 }
 
 test "with the sitter and six scenes, the win comes on day 5, and the sitter is still offered" {
-  tab = second_morning()
+  tab = open_second_morning(kind_first_day)
   nights: List<List<Example>> = [
     [
       scene("Crying, cat", :cuddle),
@@ -123,7 +118,7 @@ test "with the sitter and six scenes, the win comes on day 5, and the sitter is 
 }
 
 test "a call reaches both tabs, stops the clock and is saved" {
-  tabs = [second_morning(), open_tab("/")]
+  tabs = [open_second_morning(kind_first_day), open_tab("/")]
   expect tabs[0].count(role(:timer)) == 1
   tabs[each(0, 1)].click(call)
   for tab in tabs { expect tab.is_visible("Day 2 · Make-believe") }
@@ -135,7 +130,7 @@ test "a call reaches both tabs, stops the clock and is saved" {
 }
 
 test "the sitter has no key, and never takes the focus" {
-  tab = second_morning()
+  tab = open_second_morning(kind_first_day)
   for key in ["enter", "space", "6", "s", "c"] { tab.press(key) }
   expect tab.texts(css(".clock, .readiness button")) == ["Day 2 · Sunrise", "6 memories"]
   tab.press_in("Do nothing", "tab")

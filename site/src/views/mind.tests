@@ -1,5 +1,5 @@
 import test_tabs { css, open_tab, role, wait }
-import ../test_helpers/page_steps { give, kind_first_day, open_after }
+import ../test_helpers/page_steps { give, kind_first_day, open_after, confirm_start_over }
 import ../test_helpers/pretend_players { careless_move, kind_move, moves_until }
 
 with test_tabs
@@ -33,8 +33,7 @@ test "each sock has a tree of its own" {
   give(tab, ["Feed"])
   expect tab.texts(css(".count")) == ["×1"]
 
-  tab.click("Start over")
-  tab.click("Wash them")
+  confirm_start_over(tab)
   expect tab.has_text(css(".mind"), "Argyle's head is all fluff")
 }
 
@@ -67,8 +66,7 @@ test "a tree of any size zooms in to its full size, even on a phone" {
 test "a new game stays on Argyle's habits, whoever was picked in the last one" {
   tab = open_after(moves_until(4, :asking, kind_move))
   tab.click(role(:tab, "Lint"))
-  tab.click("Start over")
-  tab.click("Wash them")
+  confirm_start_over(tab)
   give(tab, kind_first_day)
   expect tab.texts(css("[aria-selected=true]")) == ["Argyle"]
 }

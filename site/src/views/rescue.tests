@@ -1,5 +1,7 @@
 import test_tabs { css, open_tab, role, wait }
-import ../test_helpers/page_steps { bests, open_after, open_rescue, set_scene, stage, standing }
+import ../test_helpers/page_steps {
+  bests, open_after, open_good_intentions, open_rescue, set_scene, stage, standing,
+}
 import ../test_helpers/par_scenes { corrections, scene, solution, good_intentions_scenes }
 import ../test_helpers/pretend_players { moves_until, teaching_move }
 
@@ -39,8 +41,7 @@ test "each rescue opens at the sitter's last bedtime, and doesn't give the habit
 
 test "eight scenes rescue Good intentions at par, and then it takes no more scenes" {
   set_time_limit(120s)
-  tab = open_tab("/")
-  open_rescue(tab, "Good intentions")
+  tab = open_good_intentions()
   stage(tab, good_intentions_scenes()[..5])
   expect standing(tab) == "60/64, 56/64, 32/64, 5 scenes used"
   stage(tab, good_intentions_scenes()[5..7])
@@ -62,8 +63,7 @@ test "eight scenes rescue Good intentions at par, and then it takes no more scen
 }
 
 test "a wrong scene counts, and Try again keeps the best, in whichever order it's played" {
-  tab = open_tab("/")
-  open_rescue(tab, "Good intentions")
+  tab = open_good_intentions()
   for (has_slip, best) in each(
     [(false, "8 Par"), (true, "8 Par")],
     [(true, "9"), (false, "8 Par")],

@@ -1,17 +1,10 @@
 import test_tabs { BrowserTab, css, open_tab, role }
 import ../rules/game { Phase }
-import ../test_helpers/page_steps { give, open_after, open_rescue, stage, standing }
+import ../test_helpers/page_steps { give, open_after, open_rescue, read_scene, stage, standing }
 import ../test_helpers/par_scenes { good_intentions_scenes }
 import ../test_helpers/pretend_players { kind_move, moves_until, teaching_move }
 
 with test_tabs
-
-// The scene as its controls have it, written as in "Crying, dark".
-fn scene_set(tab: BrowserTab) -> Text {
-  details = ["Rumbling", "Dark", "Storm", "Cat"].filter(it => tab.is_checked(role(:checkbox, it)))
-  signal = tab.texts(css(".signal[aria-pressed=true]"))[0]
-  signal[..1].upper_ascii() + signal[1..] + details.map(it => ", {it.lower_ascii()}").join("")
-}
 
 fn offers(tab: BrowserTab) -> Int { tab.count(css("dialog button", text: "Stage it")) }
 
@@ -21,7 +14,7 @@ test "a memory is staged, and isn't acted out until the care is chosen" {
   tab.click("18 memories")
   expect offers(tab) == 18
   tab.click("Stage it: memory 17")
-  expect tab.count(role(:dialog)) == 0 and scene_set(tab) == "Crying, dark"
+  expect tab.count(role(:dialog)) == 0 and read_scene(tab) == "Crying, dark"
   expect standing(tab) == "34/64, 16/64, 10/64, 0 scenes used"
   expect tab.is_focused(css(".controls"))
   tab.press("2")
@@ -39,7 +32,7 @@ test "each picture in Why? stages its own situation, and closes the memories und
   expect situations.size == 4 and Set.of(situations).size > 2
   step = each(0..4)
   tab.click(css(".strip li:nth-child({step + 1}) button"))
-  expect tab.count(role(:dialog)) == 0 and scene_set(tab) == situations[step]
+  expect tab.count(role(:dialog)) == 0 and read_scene(tab) == situations[step]
 }
 
 test "each example in Why?'s list stages its own situation, however far back it is" {
@@ -57,14 +50,14 @@ test "each example in Why?'s list stages its own situation, however far back it 
   expect tab.texts(row)[0].ends_with(situation)
   tab.hover(row)
   tab.click("Stage it: {example}")
-  expect tab.count(role(:dialog)) == 0 and scene_set(tab) == situation
+  expect tab.count(role(:dialog)) == 0 and read_scene(tab) == situation
 }
 
 test "in the player's own game, staging a memory uses no scene, and ends with the third" {
   tab = open_after(moves_until(2, :bedtime, kind_move))
   tab.click("12 memories")
   tab.click("Stage it: memory 1")
-  expect scene_set(tab) == "Crying, rumbling, cat" and tab.is_visible("3 scenes left tonight")
+  expect read_scene(tab) == "Crying, rumbling, cat" and tab.is_visible("3 scenes left tonight")
   give(tab, ["Feed", "Feed"])
   tab.click("14 memories")
   expect offers(tab) == 14

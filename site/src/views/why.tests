@@ -1,6 +1,6 @@
 import test_tabs { css, open_tab, role, wait }
 import ../rules/game { replay }
-import ../test_helpers/page_steps { give, open_after, open_rescue, stage }
+import ../test_helpers/page_steps { give, open_after, open_rescue, stage, confirm_start_over }
 import ../test_helpers/par_scenes { scene }
 import ../test_helpers/pretend_players { absent_move, kind_move, moves_until }
 import ../words { habit_text, occasion_text, situation_text }
@@ -59,9 +59,7 @@ test "a habit in the tree can be traced too, and the pet waits meanwhile" {
 test "an open trace survives another tab starting over" {
   tab = open_after(moves_until(2, :watching, kind_move))
   tab.click("Why did Argyle do that?")
-  other = open_tab("/")
-  other.click("Start over")
-  other.click("Wash them")
+  confirm_start_over(open_tab("/"))
   expect tab.count(css(".strip li")) == 2
 }
 
@@ -145,11 +143,7 @@ test "in a rescue, one of Tuft's habits leads back to the player, and another to
 test "in the player's own game, a trace tells the sitter from the player, even once it's washed" {
   tab = open_after(moves_until(2, :bedtime, absent_move))
   tab.click("Sunrise: Argyle fed Bobbin, who was lonely and wanted a cuddle.")
-  if each(false, true) {
-    other = open_tab("/")
-    other.click("Start over")
-    other.click("Wash them")
-  }
+  if each(false, true) { confirm_start_over(open_tab("/")) }
 
   expect tab.is_visible("Pick one to follow it back to the sitter, or to you.")
   expect tab.texts(css(".strip strong")) == ["Argyle fed Bobbin", "You fed Argyle"]
