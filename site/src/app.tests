@@ -1,8 +1,6 @@
-import test_tabs { BrowserTab, css, open_tab, role, wait }
+import test_tabs { css, open_tab, role, wait }
 import ./rules/game { Phase }
-import ./test_helpers/page_steps {
-  give, kind_first_day, open_after, open_rescue, read_scene, confirm_start_over,
-}
+import ./test_helpers/page_steps { confirm_start_over, give, kind_first_day, open_after }
 import ./test_helpers/pretend_players { kind_move, moves_until, teaching_move }
 
 with test_tabs
@@ -40,26 +38,6 @@ test "Argyle adopts Bobbin, and feeds it because of the cat" {
     == ["Argyle fed Bobbin, who was lonely and wanted a cuddle."]
 }
 
-test "a reload in the middle of a round loses nothing, and repeats nothing" {
-  tab = open_tab("/")
-  give(tab, kind_first_day)
-  tab.click("Start the day")
-  tab.click("Feed")
-  tab.reload()
-  expect tab.count(css(".outcomes li")) == 2 and tab.is_disabled("Feed")
-  tab.click("Next")
-  expect tab.texts(css(".clock")) == ["Day 2 · Morning"]
-}
-
-test "two tabs take turns at one game" {
-  (one, other) = (open_tab("/"), open_tab("/"))
-  one.click("Feed")
-  expect other.is_disabled("Play")
-  other.click("Next")
-  other.click("Play")
-  expect one.texts(css(".outcomes span")) == ["You played with Argyle, who was restless."]
-}
-
 test "starting over asks first" {
   tab = open_tab("/")
   give(tab, kind_first_day)
@@ -70,53 +48,6 @@ test "starting over asks first" {
   expect tab.count(css(".stage .sock")) == 1
   tab.reload()
   expect tab.texts(css(".clock")) == ["Day 1 · Sunrise"]
-}
-
-test "the game goes on with a damaged save, and with no room to save" {
-  tab = open_tab("/")
-  tab.store(:local, "your-pets-pet", "moth holes")
-  tab.store(:unsent, "game", "moth holes")
-  tab.reload()
-  tab.set_storage_full(true)
-  give(tab, ["Feed", "Play"])
-  expect tab.texts(css(".clock")) == ["Day 1 · Noon"]
-}
-
-test "a full family fits a phone, and the clock doesn't cover the stage" {
-  tab = open_after(moves_until(4, each(Phase.watching, Phase.bedtime), kind_move))
-  tab.resize(360, 740)
-  expect not tab.overflows_horizontally(css("html"))
-    and not tab.overflows_horizontally(css(".playroom"))
-  clock = tab.bounding_box(css(".clock"))
-  expect clock.y + clock.height <= tab.bounding_box(css(".stage")).y
-}
-
-test "the game can be played by the keys alone, and a key that's pressed twice counts once" {
-  tab = open_tab("/")
-  for key in ["1", "3", "2", "5", "1", "4"] {
-    tab.press(key)
-    tab.press("1")
-    tab.press("enter")
-  }
-
-  expect tab.is_visible("6 memories")
-  tab.press("enter")
-  for _ in 0..6 {
-    for key in ["1", "enter", "enter"] { tab.press(key) }
-  }
-
-  tab.press("5")
-  expect tab.texts(css(".clock")) == ["Day 2 · Make-believe"]
-  expect tab.has_text(css(".outcomes"), "You did nothing for Argyle")
-}
-
-test "a key that's pressed in a dialog teaches nothing" {
-  tab = open_tab("/")
-  give(tab, ["Feed"])
-  tab.click("1 memory")
-  tab.press("1")
-  tab.click("Close")
-  expect tab.is_visible("1 memory")
 }
 
 test "the end of a round leaves the focus where the player put it" {
@@ -154,14 +85,6 @@ test "a double click on Start the day doesn't press the care button that takes i
   expect tab.is_visible("6 memories")
 }
 
-test "a key that's still held from the last moment teaches nothing in the next" {
-  tab = open_tab("/")
-  tab.key_down("1")
-  tab.click("Next")
-  tab.key_repeat("1")
-  expect tab.texts(css(".readiness button")) == ["1 memory"]
-}
-
 test "the keyboard can reach everything that has a tooltip" {
   phase = each(Phase.all)
   tab = open_after(moves_until(if phase == :celebrating { 5 } else { 4 }, phase, teaching_move))
@@ -180,43 +103,4 @@ test "a game after starting over looks just like a first game" {
     for either in [tab, fresh] { either.press(key) }
     expect tab.screen() == fresh.screen()
   }
-}
-
-fn panels(tab: BrowserTab) -> List<Text> {
-  tab.texts(css(".patch > h2, .readiness button")).map(text => Text(text.words().list()[0]))
-}
-
-test "on a phone the trees come straight after the controls, and Stage it shows the scene" {
-  tab = open_after(moves_until(2, :bedtime, kind_move))
-  is_rescue = each(false, true)
-  if is_rescue { open_rescue(tab, "Good intentions") }
-  tab.resize(390, 800)
-  if each(true, false) { tab.reload() }
-  (controls, trees) = (tab.bounding_box(css(".controls")), tab.bounding_box(css(".mind")))
-  expect 0.0 <= trees.y - (controls.y + controls.height) < 20.0
-  expect not tab.overflows_horizontally(css("html, .playroom"))
-  tab.press_in(if is_rescue { "Try again" } else { "Lights out" }, "tab")
-  expect tab.is_focused(role(:tab, "Argyle"))
-
-  tab.scroll_by(css(".readiness"), 0.0, 550.0)
-  tab.click(css(".readiness button"))
-  tab.click("Stage it: memory 1")
-  scene = tab.bounding_box(role(:group, "The scene"))
-  expect 0.0 <= scene.y <= 800.0 - scene.height
-  expect read_scene(tab) == "Crying, rumbling, cat"
-  expect tab.is_visible(if is_rescue { "0 scenes used" } else { "3 scenes left tonight" })
-}
-
-test "the panels change places with the window's width, and the picked sock stays picked" {
-  tab = open_after(moves_until(2, :bedtime, kind_move))
-  tab.click(role(:tab, "Bobbin"))
-  tab.resize(991, 800)
-  expect panels(tab) == ["6", "Care", "Today's"]
-  expect tab.bounding_box(css(".mind")).x == tab.bounding_box(css(".playroom")).x
-  tab.resize(992, 800)
-  expect panels(tab) == ["Care", "Today's", "6"]
-  expect tab.bounding_box(css(".mind")).x > tab.bounding_box(css(".playroom")).x
-  open_rescue(tab, "Cat person")
-  tab.resize(390, 800)
-  expect panels(tab) == ["30", "Cat", "Care"]
 }

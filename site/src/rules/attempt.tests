@@ -1,5 +1,5 @@
 import ../test_helpers/par_scenes {
-  corrections, done_right, scene, solution, good_intentions_scenes,
+  corrections, done_right, good_intentions_scenes, scene, solution,
 }
 import ../test_helpers/pretend_players { kind_move, moves_until }
 import ./game { replay }

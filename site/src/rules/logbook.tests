@@ -1,4 +1,4 @@
-import ../test_helpers/par_scenes { scene, solution, good_intentions_scenes }
+import ../test_helpers/par_scenes { good_intentions_scenes, scene, solution }
 import ./attempt { attempt_of }
 
 fn save(edit logbook: Logbook, rescue: Rescue, scenes: [Example]) {

@@ -1,7 +1,7 @@
 // What's in the browser's storage, and what the page says about it. The keys, the formats and the
 // words are spelled out again here, so that a change to the page's own fails a test.
 import json { Json }
-import test_tabs { BrowserTab }
+import test_tabs { BrowserTab, TabStorageArea, open_tab, role }
 import ../rules/attempt { attempt_of }
 import ../rules/game { Move }
 import ../rules/logbook { Logbook }
@@ -39,4 +39,29 @@ pub fn save_elsewhere(tab: BrowserTab, rescue: Rescue, scenes: [Example], is_hea
   before = logbook.record(rescue).scenes
   expect logbook.keep(attempt_of(rescue, scenes), before)
   tab.store(:unsent, "rescues", json.encode(StoredRescues { logbook }), is_heard: is_heard)
+}
+
+pub const cut_off_game = `{"moves":[{"care":"fe`
+
+// `older` is the first release's save.
+pub fn open_on_saves(newer: Str?, older: Str? = none) -> BrowserTab {
+  tab = open_tab("/")
+  tab.store(:unsent, "game", newer, is_heard: false)
+  tab.store(:local, "your-pets-pet", older, is_heard: false)
+  tab.reload()
+  tab
+}
+
+pub fn shows_game_notice(tab: BrowserTab) -> Bool { tab.texts(role(:alert)).has(game_notice) }
+
+pub fn is_stored_anywhere(tab: BrowserTab, text: Str) -> Bool {
+  [TabStorageArea.unsent, :local].any(area => {
+    tab.stored_keys(area).any(key => tab.stored(area, key) == text)
+  })
+}
+
+// The text that the game should come from, if that can't be read.
+pub fn damaged_text(tab: BrowserTab) -> Text? {
+  text = tab.stored(:unsent, "game") else try tab.stored(:local, "your-pets-pet")
+  if json.try_decode<StoredGame>(text) is none { text } else { none }
 }

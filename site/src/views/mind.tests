@@ -1,5 +1,5 @@
 import test_tabs { css, open_tab, role, wait }
-import ../test_helpers/page_steps { give, kind_first_day, open_after, confirm_start_over }
+import ../test_helpers/page_steps { confirm_start_over, give, kind_first_day, open_after }
 import ../test_helpers/pretend_players { careless_move, kind_move, moves_until }
 
 with test_tabs

@@ -2,7 +2,7 @@ import test_tabs { css, open_tab, role, wait }
 import ../test_helpers/page_steps {
   bests, open_after, open_good_intentions, open_rescue, set_scene, stage, standing,
 }
-import ../test_helpers/par_scenes { corrections, scene, solution, good_intentions_scenes }
+import ../test_helpers/par_scenes { corrections, good_intentions_scenes, scene, solution }
 import ../test_helpers/pretend_players { moves_until, teaching_move }
 
 with test_tabs

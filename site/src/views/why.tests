@@ -1,6 +1,6 @@
 import test_tabs { css, open_tab, role, wait }
 import ../rules/game { replay }
-import ../test_helpers/page_steps { give, open_after, open_rescue, stage, confirm_start_over }
+import ../test_helpers/page_steps { confirm_start_over, give, open_after, open_rescue, stage }
 import ../test_helpers/par_scenes { scene }
 import ../test_helpers/pretend_players { absent_move, kind_move, moves_until }
 import ../words { habit_text, occasion_text, situation_text }

@@ -1,13 +1,39 @@
-// What becomes of the player's game and rescues when storage lets the page down.
+// What becomes of the player's game and rescues when there's no room to save them.
 import random
-import test_tabs { BrowserTab, css, open_tab }
-import ./test_helpers/page_steps {
-  give, only_meals, open_after, open_rescue, open_second_morning, confirm_start_over,
+import test_tabs { BrowserTab, css, open_tab, role, wait }
+import ../test_helpers/page_steps {
+  confirm_start_over, give, only_meals, open_after, open_good_intentions, open_rescue,
+  open_second_morning, stage,
 }
-import ./test_helpers/pretend_players { kind_move, moves_until }
-import ./test_helpers/stored_saves { unsaved_notice }
+import ../test_helpers/par_scenes { good_intentions_scenes, scene }
+import ../test_helpers/pretend_players { kind_move, moves_until }
+import ../test_helpers/stored_saves {
+  cut_off_game, damaged_text, is_stored_anywhere, open_on_saves, saved_logbook, saved_moves,
+  shows_game_notice, unsaved_notice,
+}
 
 with test_tabs
+
+test "moves that there was no room for are saved once there is" {
+  tab = open_tab("/")
+  give(tab, ["Feed"])
+  tab.set_storage_full(true)
+  give(tab, ["Play"])
+  expect tab.is_visible(unsaved_notice)
+  tab.set_storage_full(false)
+  tab.click("Cuddle")
+  expect saved_moves(tab) == [:care(:feed), :go_on, :care(:play), :go_on, :care(:cuddle)]
+}
+
+test "scenes that there was no room for are saved once there is" {
+  tab = open_good_intentions()
+  tab.set_storage_full(true)
+  stage(tab, good_intentions_scenes()[..2])
+  expect tab.is_visible(unsaved_notice)
+  tab.set_storage_full(false)
+  stage(tab, good_intentions_scenes()[2..3])
+  expect saved_logbook(tab).record(:good_intentions).scenes == good_intentions_scenes()[..3]
+}
 
 fn fail_to_feed(tab: BrowserTab) {
   tab.set_storage_full(true)
@@ -108,4 +134,46 @@ test "a tab with an unsaved move finds out what it missed, and doesn't save over
   tab.click("Next")
   expect tab.stored(:unsent, "game") == text and tab.texts(css(".clock")) == [shown]
   expect tab.count(css(".alert")) == Int(text == "moth holes")
+}
+
+test "the game goes on with a damaged save, and with no room to save" {
+  tab = open_tab("/")
+  tab.store(:local, "your-pets-pet", "moth holes")
+  tab.store(:unsent, "game", "moth holes")
+  tab.reload()
+  tab.set_storage_full(true)
+  give(tab, ["Feed", "Play"])
+  expect tab.texts(css(".clock")) == ["Day 1 · Noon"]
+}
+
+test "the notice stays while there's no room to replace a damaged save" {
+  tab = if each(true, false) {
+    open_on_saves(cut_off_game)
+  } else {
+    open_on_saves(none, older: cut_off_game)
+  }
+
+  tab.set_storage_full(true)
+  if each(true, false) { confirm_start_over(tab) } else { give(tab, ["Feed"]) }
+
+  tab.set_storage_full(false)
+  wait(1m)
+  expect shows_game_notice(tab) and damaged_text(tab) == cut_off_game
+  tab.click("Play")
+  expect not shows_game_notice(tab)
+    and damaged_text(tab) is none
+    and is_stored_anywhere(tab, cut_off_game)
+}
+
+test "a rescue goes on when there's no room to replace damaged rescues" {
+  tab = open_good_intentions()
+  tab.store(:unsent, "rescues", "moth holes")
+  tab.set_storage_full(true)
+  stage(tab, good_intentions_scenes()[..2])
+  expect tab.is_visible("2 scenes used")
+  expect tab.is_visible(unsaved_notice)
+  tab.set_storage_full(false)
+  stage(tab, good_intentions_scenes()[2..3])
+  tab.reload()
+  expect tab.texts(css("[role=alert], .tally strong")) == ["3 scenes used"]
 }
