@@ -1,5 +1,7 @@
-import test_tabs { BrowserTab, open_tab }
-import ./test_helpers/page_steps { give, open_after, open_good_intentions, open_rescue, read_scene }
+import test_tabs { BrowserTab, open_tab, role }
+import ./test_helpers/page_steps {
+  give, only_meals, open_after, open_good_intentions, open_rescue, open_second_night, read_scene,
+}
 import ./test_helpers/pretend_players { kind_move, moves_until, teaching_move }
 import ./test_helpers/stored_saves { game_text }
 
@@ -55,4 +57,19 @@ test "a tab that catches up with a later scene of the game starts it as a new ta
   )
   tab.store(:unsent, "game", game_text(later))
   expect read_scene(tab) == read_scene(open_tab("/"))
+}
+
+test "the game's scene outlasts whatever is done in a rescue, but not a reload" {
+  tab = open_second_night(only_meals)
+  expect read_scene(tab) == "Crying, cat"
+  for control in ["humming", "Storm"] { tab.click(control) }
+  open_rescue(tab, "Good intentions")
+  expect read_scene(tab) == "Crying"
+  tab.click(role(:checkbox, "Dark"))
+  give(tab, ["Cuddle"])
+  tab.click("Try again")
+  tab.click("Back to my socks")
+  expect read_scene(tab) == "Humming, storm, cat" and tab.is_visible("3 scenes left tonight")
+  tab.reload()
+  expect read_scene(tab) == "Crying, cat"
 }

@@ -97,3 +97,23 @@ test "the panels change places with the window's width, and the picked sock stay
   tab.resize(390, 800)
   expect panels(tab) == ["30", "Cat", "Care"]
 }
+
+// How many of these are in each row, from the top.
+fn rows_of(tab: BrowserTab, selector: Str) -> List<Int> {
+  var counts = Map<Int, Int>()
+  for box in tab.bounding_boxes(css(selector)) {
+    counts.get_or_insert(box.y.to_int() else panic("a box has a place"), 0) += 1
+  }
+
+  counts.values()
+}
+
+test "the cares and the signals each have one row at 360 pixels wide, and wrap at 359" {
+  set_time_limit(120s)
+  tab = open_phone(360)
+  give(tab, only_meals)
+  for label in ["Start the day", "Call the sitter"] { tab.tap(label) }
+  expect rows_of(tab, ".cares button") == [5] and rows_of(tab, ".signal") == [4]
+  tab.resize(359, 800)
+  expect rows_of(tab, ".cares button") == [3, 2] and rows_of(tab, ".signal") == [2, 2]
+}

@@ -2,10 +2,11 @@
 // there's also no room to replace it.
 import test_tabs { TabStorageArea, css, open_tab, role, wait }
 import ../rules/game { Move }
-import ../test_helpers/page_steps { confirm_start_over, give }
+import ../test_helpers/page_steps { confirm_start_over, give, only_meals, open_second_night }
+import ../test_helpers/par_scenes { scene }
 import ../test_helpers/stored_saves {
-  News, cut_off_game, damaged_text, game_notice, is_stored_anywhere, open_on_saves, saved_moves,
-  shows_game_notice,
+  News, cut_off_game, damaged_text, game_notice, game_text, is_stored_anywhere, open_on_saves,
+  saved_moves, shows_game_notice,
 }
 
 with test_tabs
@@ -133,4 +134,16 @@ test "under a save with an impossible move is the game that stood before it" {
   tab.click("Cuddle")
   expect saved_moves(tab) == [:care(:feed), :go_on, :care(:cuddle)]
   expect tab.stored(:unsent, "game.unread") == text
+}
+
+test "a save may have three scenes in a night but not four, and no sitter on the first day" {
+  night = saved_moves(open_second_night(only_meals))
+  cuddles = List.filled(4, scene("Crying", :cuddle)).flat_map(it => [Move.pretend(it), :go_on])
+  tab = open_on_saves(game_text(night + cuddles[..6]))
+  expect tab.texts(css("[role=alert], .clock, .prompt h2, .readiness button"))
+    == ["Day 2 · Make-believe", "Everyone is worn out.", "15 memories"]
+  for text in [game_text(night + cuddles), `{"moves":["call_sitter"]}`] {
+    expect open_on_saves(text).texts(css("[role=alert], .clock"))
+      == [game_notice, "Day 1 · Sunrise"]
+  }
 }

@@ -5,7 +5,7 @@ import ../test_helpers/page_steps {
   confirm_start_over, give, list_rescues, open_good_intentions, open_rescue, stage, standing,
 }
 import ../test_helpers/par_scenes { good_intentions_scenes, scene }
-import ../test_helpers/stored_saves { News, rescues_notice, saved_logbook }
+import ../test_helpers/stored_saves { News, game_notice, rescues_notice, saved_logbook }
 
 with test_tabs
 
@@ -103,4 +103,21 @@ test "rescues with a misspelled name start afresh, and the game is as it was" {
   tab.click("Back to my socks")
   expect tab.texts(css("[role=alert], .clock, .readiness button"))
     == ["Day 1 · Morning", "1 memory"]
+}
+
+test "with both saves damaged, each has its own notice, and is replaced only by its own play" {
+  tab = open_tab("/")
+  tab.store(:unsent, "game", "moth holes", is_heard: false)
+  tab.store(:unsent, "rescues", "loose threads", is_heard: false)
+  tab.reload()
+  expect tab.texts(role(:alert)) == [game_notice]
+  open_rescue(tab, "Good intentions")
+  expect tab.texts(role(:alert)) == [rescues_notice]
+  give(tab, ["Cuddle"])
+  expect tab.count(role(:alert)) == 0 and tab.stored(:unsent, "game") == "moth holes"
+  tab.click("Back to my socks")
+  expect tab.texts(role(:alert)) == [game_notice]
+  tab.click("Feed")
+  expect tab.count(role(:alert)) == 0 and tab.stored(:unsent, "game.unread") == "moth holes"
+  expect tab.stored(:unsent, "rescues.replaced") == "loose threads"
 }

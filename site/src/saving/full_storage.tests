@@ -177,3 +177,17 @@ test "a rescue goes on when there's no room to replace damaged rescues" {
   tab.reload()
   expect tab.texts(css("[role=alert], .tally strong")) == ["3 scenes used"]
 }
+
+test "the notice of the game's failed save stays until the game is saved, whatever a rescue saves" {
+  tab = open_second_morning(only_meals)
+  fail_to_feed(tab)
+  open_rescue(tab, "Good intentions")
+  give(tab, ["Cuddle"])
+  expect saved_logbook(tab).record(:good_intentions).scenes.size == 1
+  expect tab.is_visible(unsaved_notice)
+  tab.click("Back to my socks")
+  tab.click("Next")
+  expect not tab.is_visible(unsaved_notice)
+  tab.reload()
+  expect tab.texts(css(".clock, .readiness button")) == ["Day 2 · Morning", "7 memories"]
+}

@@ -33,6 +33,12 @@ pub fn open_second_morning(first_day: [Text]) -> BrowserTab {
   tab
 }
 
+pub fn open_second_night(first_day: [Text]) -> BrowserTab {
+  tab = open_second_morning(first_day)
+  tab.click("Call the sitter")
+  tab
+}
+
 // Presses whichever button leads on without giving care, if there is one.
 pub fn move_on(tab: BrowserTab) {
   if ["Skip", "Next", "Lights out"].first_where(it => tab.is_visible(it)) is some(label) {

@@ -1,5 +1,5 @@
-import test_tabs { css, open_tab, wait }
-import ../test_helpers/page_steps { give, open_after, open_rescue }
+import test_tabs { BrowserTab, css, open_tab, wait }
+import ../test_helpers/page_steps { give, only_meals, open_after, open_rescue, open_second_morning }
 import ../test_helpers/pretend_players { half_day_out, kind_move, moves_until }
 
 with test_tabs
@@ -69,4 +69,30 @@ test "in the player's own game, only the moments that the sitter took are the si
   tab.click("Bobbin")
   tab.click("10 memories")
   expect tab.texts(css(".deed")).count(deed => deed.starts_with("Argyle ")) == 10
+}
+
+// What the diary that this button opens says happened, oldest first.
+fn deeds_in(tab: BrowserTab, button: Str) -> List<Text> {
+  tab.click(button)
+  deeds = tab.texts(css(".deed")).reversed()
+  tab.click("Close")
+  deeds
+}
+
+test "the sitter's one moment stays the sitter's between the player's, and past a rescue" {
+  tab = open_second_morning(only_meals)
+  give(tab, List.filled(5, Text("Do nothing")))
+  tab.click("Call the sitter")
+  expect tab.texts(css(".pair strong"))[0] == "You and sitter"
+  expect tab.texts(css(".score")) == ["1/6", "1/6"]
+  give(tab, ["Cuddle"])
+  own = deeds_in(tab, "13 memories")
+  expect own[10..]
+    == ["You did nothing for Argyle", "The sitter tucked Argyle in", "You cuddled Argyle"]
+  expect own.count(deed => deed.starts_with("The sitter ")) == 1
+
+  open_rescue(tab, "Early to bed")
+  expect deeds_in(tab, "18 memories").count(deed => deed.starts_with("The sitter ")) == 18
+  tab.click("Back to my socks")
+  expect deeds_in(tab, "13 memories") == own
 }

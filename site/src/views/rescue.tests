@@ -122,3 +122,18 @@ test "a scene goes down the family with its scores, and a key that's pressed twi
   tab.click("Back to my socks")
   expect tab.screen() == open_tab("/", browser: "another").screen()
 }
+
+test "Lint takes part in a rescue's scene, but has no thought bubble and no score" {
+  tab = open_tab("/")
+  open_rescue(tab, "Cat person")
+  tab.click(role(:checkbox, "Cat"))
+  expect tab.count(css(".stage .sock")) == 4
+  expect tab.texts(css(".thought .decision")) == ["Feed!", "Feed!", "Feed!"]
+  tab.click("Cuddle")
+  wait(4s)
+  outcomes = tab.texts(css(".outcomes span"))
+  expect outcomes.size == 4 and outcomes[3] == "Tuft cuddled Lint, who was lonely."
+  expect standing(tab) == "48/64, 24/64, 23/64, 1 scene used"
+  tab.click(role(:tab, "Lint"))
+  expect tab.texts(css(".readiness strong, .readiness button")) == ["21 of 64", "13 memories"]
+}
