@@ -5,7 +5,7 @@ import ./art/sock { SockDefinitions }
 import ./inquiry
 import ./keys
 import ./rescuing
-import ./saves
+import ./saving/shelves
 import ./session
 import ./views/care_label { CareLabel }
 import ./views/controls { Controls }
@@ -20,21 +20,16 @@ import ./views/unsaved { UnsavedNotice }
 import ./views/why { Why }
 import ./words { hour_names }
 
-// A saved game is only ever added to, unless the player agrees to start over. The rescues have
-// a save of their own.
-claim never uses Storage.set except [
-  session.record,
-  session.start_over,
-  patience.set_waits_forever,
-  rescuing.record,
-  rescuing.set_place,
-]
+// Nothing is written to storage but the two saves, No hurry and what a tab has open. So the claims
+// below, which are about `shelves.store`, cover every write to a save.
+claim never uses Storage.set except [shelves.store, patience.set_waits_forever, rescuing.set_place]
 
+// A save changes only by a move, by play in a rescue, or because the player agrees to start over.
+claim never uses shelves.store except [session.record, rescuing.record, session.start_over]
 claim before session.start_over() { dialog.confirm returned true }
 
 // Neither save is written until what a crash took has been put back.
-claim before saves.store(_, _, _) { saves.is_recovered }
-claim never uses Storage.set except [saves.store, patience.set_waits_forever, rescuing.set_place]
+claim before shelves.store(_, _, _) { shelves.is_recovered }
 
 // No move is saved to the player's own game while a rescue is open.
 claim before session.record(_) { rescuing.current is none }

@@ -1,4 +1,4 @@
-// The rescue that this tab has open, and the save that all five share.
+// The rescue that this tab has open.
 import json { Json }
 import storage
 import ./make_believe
@@ -6,32 +6,14 @@ import ./rules/attempt { Attempt, attempt_of, catch_up }
 import ./rules/logbook { Logbook }
 import ./rules/sitter { Rescue }
 import ./rules/situation { Example }
-import ./saves { Shelf }
+import ./saving/rescue_save { RescueSave }
+import ./saving/tab_copy { tab_copy }
 import ./showing
 
-data Save { logbook: Logbook }
-Save is Json { is_saved = true }
+live save = tab_copy(:rescues, RescueSave(), on.outside_change: follow_save())
 
-// This tab's copy of the save, with any scenes that there was no room for.
-data Held { logbook: Logbook = Logbook(), is_damaged: Bool = false }
-
-// If the text is damaged, the rescues start afresh.
-fn open_logbook(text: Text?) -> Held {
-  if saves.decode<Save>(text else return Held {}) is some(save) and save.logbook.is_possible() {
-    return Held { logbook: save.logbook }
-  }
-
-  Held { is_damaged: true }
-}
-
-// What was saved when this tab last read or wrote it.
-var known_text: Text? = saves.read_text(:rescues)
-var held: Held = open_logbook(@known_text)
-
-pub live logbook: Logbook = @held.logbook
-pub live is_save_damaged = @held.is_damaged
-
-live other_tabs = storage.watch(Shelf.rescues.key, on.outside_change: load())
+pub live logbook: Logbook = @save.value.logbook
+pub live is_save_damaged = @save.is_damaged
 
 // What this tab has open. With no rescue, that's the player's own game. The list covers either.
 data Place { rescue: Rescue? = none, is_listing: Bool = false }
@@ -40,17 +22,14 @@ Place is Json
 live place = storage.slot("open", Place {}, area: :tab, shows_notice: false)
 pub live is_listing = @place.value.is_listing
 
-// The saved scenes that `current` came of.
-var seen: List<Example> = saved_scenes(@place.value.rescue)
-
-pub var current: Attempt? = @place.value.rescue.map(chosen => attempt_of(chosen, @seen))
+pub var current: Attempt? = @place.value.rescue.map(chosen => saved_attempt(chosen))
 pub live rescue: Rescue? = @current?.rescue
 pub live is_open = @current is not none
 
 // Whether the latest scene is still on the stage.
 pub var is_watching = false
 
-fn saved_scenes(rescue: Rescue?) -> List<Example> { @logbook.record(rescue else return []).scenes }
+fn saved_attempt(rescue: Rescue) -> Attempt { attempt_of(rescue, @logbook.record(rescue).scenes) }
 
 fn set_place(place: Place) { @place.set(place) }
 
@@ -61,9 +40,7 @@ pub fn close_list() { set_place(Place { rescue: @rescue }) }
 // With none, this goes back to the player's own game.
 pub fn open(rescue: Rescue?) {
   set_place(Place { rescue })
-  if rescue == @rescue { return }
-  @seen = saved_scenes(rescue)
-  show(rescue.map(chosen => attempt_of(chosen, @seen)))
+  if rescue != @rescue { show(rescue.map(chosen => saved_attempt(chosen))) }
 }
 
 fn show(take attempt: Attempt?) {
@@ -93,31 +70,15 @@ pub fn try_again() {
 // If this tab was behind, it's only brought up to date, since the press was meant for another
 // family.
 fn record(attempt: Attempt) -> Bool {
-  if saves.is_opening { return false }
-  (scenes, was_told) = (copy @seen, @is_save_damaged)
-  load()
-  if (@is_save_damaged and not was_told) or not @held.logbook.keep(attempt, scenes) { return false }
-  @seen = attempt.scenes
-  text = json.encode(Save { logbook: @logbook })
-  if saves.write_text(:rescues, text, @is_save_damaged) {
-    @known_text = text
-    @held.is_damaged = false
-  }
-
-  true
+  seen = @logbook.record(attempt.rescue).scenes
+  @save.record(latest => latest.logbook.keep(attempt, seen))
 }
 
-// Takes up whatever has been saved elsewhere, in place of any scenes that this tab failed to save.
-fn load() {
-  text = saves.read_text(:rescues)
-  if text == @known_text { return }
-  @held = open_logbook(text)
-  @known_text = text
-
-  scenes = saved_scenes(@rescue)
-  if scenes == @seen { return }
+// What's on the stage is left alone unless this rescue's scenes have changed.
+fn follow_save() {
   var attempt = copy @current else return
+  scenes = @logbook.record(attempt.rescue).scenes
+  if scenes == attempt.scenes { return }
   catch_up(edit attempt, scenes)
-  @seen = scenes
   show(attempt)
 }

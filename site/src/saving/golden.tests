@@ -11,6 +11,7 @@ import ../rules/game { Game, replay }
 import ../rules/situation { Care, Question }
 import ../test_helpers/stored_saves { moves_in }
 import ../words { clue }
+import ./game_save { GameSave }
 
 // Sixty days with mistakes, neglect, make-believe and a win. It stops partway through a day.
 const long_save: Str = embed "golden/long_save.json"
@@ -57,7 +58,12 @@ test "every sock in a long save remembers just what it did when that was saved" 
   for day in 1..=60 { expect summary(game, day) == lines[day - 1] }
 }
 
-// The test above runs as native code, and the page runs as JavaScript.
+test "the first release's long save isn't damaged" {
+  var save = GameSave()
+  expect save.load(Text(long_save)) and save.moves == moves_in(long_save)
+}
+
+// The tests above run as native code, and the page runs as JavaScript.
 test "the page grows the same family from a long save, and adds to that save" with test_tabs {
   set_time_limit(120s)
   tab = open_blank_tab()

@@ -1,12 +1,12 @@
-import ../saves
+import ../saving/shelves
 
 // This is at the foot of the window, so that it's seen wherever the page has been scrolled to.
 pub view UnsavedNotice() {
-  if saves.has_failed {
+  if shelves.has_failed {
     <p class="unsaved" role="alert">
       <span>"Your changes couldn't be saved on this device."</span>
       " "
-      <button class="link" on.click={saves.dismiss_failure()}>"Dismiss"</button>
+      <button class="link" on.click={shelves.dismiss_failure()}>"Dismiss"</button>
     </p>
   }
 }

@@ -1,20 +1,19 @@
-import json
-import ./rules/situation { Example }
-import ./test_helpers/name_damage { with_a_name_damaged }
-import ./test_helpers/pretend_players { kind_move, moves_until, teaching_move }
-import ./test_helpers/stored_saves { game_text }
+import ../rules/situation { Example }
+import ../test_helpers/name_damage { with_a_name_damaged }
+import ../test_helpers/pretend_players { kind_move, moves_until, teaching_move }
+import ../test_helpers/stored_saves { game_text }
 
-fn loaded(text: Str) -> Held {
-  var opened = Held {}
-  opened.load(Text(text))
-  opened
+// This is none if the text is damaged.
+fn loaded(text: Str) -> GameSave? {
+  var save = GameSave()
+  if save.load(Text(text)) { save } else { none }
 }
 
 test "every name in a save has to be there, and be one that's written" (scene: Example) {
   moves = moves_until(2, :asking, kind_move) + [:call_sitter, :pretend(scene), :go_on, :sleep]
   text = game_text(moves)
-  expect loaded(text).game == replay(moves) and not loaded(json.pretty(text)).is_damaged
-  for damaged in with_a_name_damaged(text) { expect loaded(damaged).is_damaged }
+  expect loaded(text)?.game == replay(moves) and loaded(json.pretty(text)) is not none
+  for damaged in with_a_name_damaged(text) { expect loaded(damaged) is none }
 }
 
 // A move that counts always changes the phase.
@@ -42,13 +41,9 @@ test "a save is damaged just when one of its moves couldn't have been made" (
   if added is some(move) { moves.insert(at % played.size, move) }
 
   seen = played[..already_seen % played.size]
-  var tab = loaded(game_text(seen))
-  tab.load(game_text(moves))
-  expect tab.is_damaged != could_be_played(moves)
-  expect tab.save.moves == if tab.is_damaged { seen } else { moves[..] }
-  expect tab.game == replay(tab.save.moves)
+  var save = try loaded(game_text(seen))
+  is_readable = save.load(game_text(moves))
+  expect is_readable == could_be_played(moves)
+  expect save.moves == if is_readable { moves[..] } else { seen }
+  expect save.game == replay(save.moves)
 }
-
-const long_save: Str = embed "saving/golden/long_save.json"
-
-test "the first release's long save isn't damaged" { expect not loaded(long_save).is_damaged }

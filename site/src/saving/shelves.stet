@@ -1,12 +1,14 @@
-// The texts that the game and the rescues are saved as. These aren't in a `storage.slot`, since one
-// that has failed to save stops hearing other tabs.
+// The texts that the game and the rescues are saved as, and the only code that writes them.
 import json { Json }
 
 // `spare_key` is where a damaged text goes when it's replaced.
-pub table Shelf | key: Str  | spare_key: Str {
-  game          | "game"    | "game.unread"
-  rescues       | "rescues" | "rescues.replaced"
+pub table Shelf | key: Str  | spare_key: Str     | was_in_first_release: Bool {
+  game          | "game"    | "game.unread"      | true
+  rescues       | "rescues" | "rescues.replaced" | false
 }
+
+// The first release saved in `:local`. Its text is still read, and is never written.
+pub const first_release_key = "your-pets-pet"
 
 // Those whose latest save failed, until the player dismisses the notice.
 var failures = Set<Shelf>()
@@ -37,7 +39,14 @@ task lose_patience {
 }
 
 // Only `:unsent` outlasts a crash.
-pub fn read_text(shelf: Shelf) -> Text? { Storage.get(:unsent, shelf.key) }
+fn shelved_text(shelf: Shelf) -> Text? { Storage.get(:unsent, shelf.key) }
+
+pub fn first_release_text(shelf: Shelf) -> Text? {
+  if shelf.was_in_first_release { Storage.get(:local, first_release_key) } else { none }
+}
+
+// The first release's text counts only until there's a newer one.
+pub fn read_text(shelf: Shelf) -> Text? { shelved_text(shelf) else first_release_text(shelf) }
 
 // Returns false if the text couldn't be saved, and has the player told.
 pub fn write_text(shelf: Shelf, text: Str, replaces_damage: Bool) -> Bool {
@@ -47,7 +56,7 @@ pub fn write_text(shelf: Shelf, text: Str, replaces_damage: Bool) -> Bool {
 }
 
 fn store(shelf: Shelf, text: Str, replaces_damage: Bool) -> Bool {
-  if replaces_damage and read_text(shelf) is some(damaged) {
+  if replaces_damage and shelved_text(shelf) is some(damaged) {
     if not Storage.set(:unsent, shelf.spare_key, damaged) { return false }
   }
 
