@@ -1,22 +1,16 @@
 // What the player is looking into: a sock's diary, the reason for a habit, or both.
-import ./rules/family { Memory, Occasion }
+import ./rules/family { Memory }
 import ./rules/habits { Answer, Habit }
 import ./showing
 
 // This is about a habit of the sock in `generation`, and perhaps about one `deed` that came of it.
-// It keeps its own copy of the memories, and of when the sitter was there, since another tab may
-// start the game over meanwhile.
+// It keeps its own copy of the memories, since another tab may start the game over meanwhile.
 pub data Inquiry {
   memories: List<List<Memory>>,
-  sitters_moments: Set<Occasion>,
   generation: Int,
   habit: Habit,
   reasons: List<Answer>,
   deed: Memory?,
-}
-
-pub fn Inquiry.is_from_sitter(self, generation: Int, memory: Memory) -> Bool {
-  generation == 0 and @sitters_moments.has(memory.occasion)
 }
 
 pub var current: Inquiry? = none
@@ -24,21 +18,12 @@ pub var diary_generation: Int? = none
 pub live is_open = @current is not none or @diary_generation is not none
 
 pub fn ask_about_habit(generation: Int, habit: Habit, reasons: [Answer], deed: Memory? = none) {
-  from_sitter = showing.memories[0].filter(memory => showing.is_from_sitter(0, memory))
-  sitters_moments = Set.of(from_sitter.map(memory => memory.occasion))
-  @current = Inquiry {
-    memories: showing.memories,
-    sitters_moments,
-    generation,
-    habit,
-    reasons,
-    deed,
-  }
+  @current = Inquiry { memories: showing.memories, generation, habit, reasons, deed }
 }
 
 // The generation is that of the sock who has this memory.
 pub fn ask_about_memory(generation: Int, memory: Memory) {
-  choice = memory.choice else return
+  choice = memory.choice() else return
   ask_about_habit(generation - 1, choice.habit, choice.reasons, deed: copy memory)
 }
 

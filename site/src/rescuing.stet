@@ -4,7 +4,7 @@ import storage
 import ./make_believe
 import ./rules/attempt { Attempt, attempt_of, catch_up }
 import ./rules/logbook { Logbook }
-import ./rules/sitter { Rescue }
+import ./rules/rescues { Rescue }
 import ./rules/situation { Example }
 import ./saving/rescue_save { RescueSave }
 import ./saving/tab_copy { tab_copy }

@@ -3,7 +3,6 @@
 import ./rescuing
 import ./rules/family { Family, Memory }
 import ./rules/game { Phase }
-import ./rules/sitter { is_sitters }
 import ./session
 
 const beat = 1.1s
@@ -33,12 +32,6 @@ pub live round: List<Memory> = if @phase is :watching | :pretending or @is_rescu
 }
 
 pub live is_playing_out = @turns_hidden > 0
-
-// The generation is that of the sock who has this memory.
-pub fn is_from_sitter(generation: Int, memory: Memory) -> Bool {
-  if rescuing.is_open { return is_sitters(generation, memory) }
-  session.current.is_sitters(generation, memory)
-}
 
 fn without_last_turns(family: Family, count: Int) -> List<List<Memory>> {
   claim result.size == family.memories.size

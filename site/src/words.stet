@@ -1,9 +1,9 @@
 // How the page puts the rules into words.
 import ./cast { caregiver_of, name_of }
-import ./rules/family { Choice, Occasion }
+import ./rules/family { Choice, Memory, Occasion }
 import ./rules/habits { Answer }
 import ./rules/needs { is_met, need_in }
-import ./rules/situation { Care, Example, Question, Situation }
+import ./rules/situation { Care, Question, Situation }
 
 pub const hour_names: List<Text> = ["Sunrise", "Morning", "Noon", "Teatime", "Evening", "Night"]
 
@@ -24,10 +24,10 @@ table wish(care: Care) -> Str {
 }
 
 // As in "Argyle fed Bobbin". The generation is that of the sock who was cared for.
-pub fn deed_text(generation: Int, care: Care, by_sitter: Bool = false) -> Text {
-  giver: Text = if by_sitter { "The sitter" } else { caregiver_of(generation) }
+pub fn deed_text(generation: Int, memory: Memory) -> Text {
+  giver: Text = if memory.giver == :sitter { "The sitter" } else { caregiver_of(generation) }
   sock = name_of(generation)
-  match care {
+  match memory.example.care {
     :feed => "{giver} fed {sock}"
     :cuddle => "{giver} cuddled {sock}"
     :play => "{giver} played with {sock}"
@@ -36,10 +36,10 @@ pub fn deed_text(generation: Int, care: Care, by_sitter: Bool = false) -> Text {
   }
 }
 
-pub fn outcome_text(generation: Int, example: Example, by_sitter: Bool = false) -> Text {
-  need = need_in(example.situation)
-  deed = "{deed_text(generation, example.care, by_sitter: by_sitter)}, who was {need.name}"
-  if is_met(example) { "{deed}." } else { "{deed} and wanted {wish(need.care)}." }
+pub fn outcome_text(generation: Int, memory: Memory) -> Text {
+  need = need_in(memory.example.situation)
+  deed = "{deed_text(generation, memory)}, who was {need.name}"
+  if is_met(memory.example) { "{deed}." } else { "{deed} and wanted {wish(need.care)}." }
 }
 
 // As in "Bobbin is crying, with a rumbling tummy."

@@ -3,7 +3,7 @@ import ./family { Family, examples_in }
 import ./learning { last_words, learn }
 import ./needs { is_met, is_right }
 import ./report { blind_spots }
-import ./sitter { Rescue, is_sitters, left_by_sitter }
+import ./rescues { Rescue, left_by_sitter }
 import ./situation { Example, Situation, all_situations }
 
 // These are Argyle, Bobbin and Tuft. Lint doesn't count.
@@ -22,7 +22,7 @@ pub type Attempt {
   }
   // The sitter is named for just the examples that came before the player's scenes.
   claim every at, memory in @family.memories[0] {
-    is_sitters(0, memory) == (at < @family.memories[0].size - @scenes.size)
+    (memory.giver == :sitter) == (at < @family.memories[0].size - @scenes.size)
   }
   claim @is_done == all_three_are_right(@family)
   claim @is_done == is_rescued_by(@rescue, @scenes)

@@ -1,7 +1,7 @@
 import ../test_helpers/par_scenes {
   corrections, done_right, good_intentions_scenes, scene, solution,
 }
-import ../test_helpers/pretend_players { kind_move, moves_until }
+import ../test_helpers/pretend_players { as_if_by_hand, kind_move, moves_until }
 import ./game { replay }
 
 fn scores(attempt: Attempt) -> List<Int> {
@@ -93,5 +93,5 @@ test "counting the scenes that finish a rescue agrees with acting them out" (
 test "a rescued family learns just what the player's own would" (scenes: [Example; 3]) {
   evening = moves_until(3, :bedtime, kind_move)
   own = replay(evening + scenes.flat_map(it => [:pretend(it), :go_on]))
-  expect attempt_of(:good_intentions, scenes).family == own.family
+  expect as_if_by_hand(attempt_of(:good_intentions, scenes).family) == own.family.memories
 }

@@ -9,8 +9,15 @@ pub data Occasion { day: Int, hour: Int? }
 // How a sock came to do something. `examples_seen` is how long its own history was at the time.
 pub data Choice { habit: Habit, reasons: List<Answer>, examples_seen: Int }
 
-// Care that a sock received. There's no `choice` behind care from the player or the sitter.
-pub data Memory { example: Example, occasion: Occasion, choice: Choice? }
+// Who gave some care. A sock is always the one directly above, and goes by its habits.
+pub type Giver = player | sitter | sock(Choice)
+
+// Care that a sock received.
+pub data Memory { example: Example, occasion: Occasion, giver: Giver }
+
+pub fn Memory.choice(self) -> read Choice? {
+  if @giver is :sock(choice) { choice } else { none }
+}
 
 pub type Family { pub readonly memories: List<List<Memory>> }
   claim @memories.size > 0
@@ -18,7 +25,7 @@ pub type Family { pub readonly memories: List<List<Memory>> }
   claim every generation in 1..@memories.size {
     every memory in @memories[generation] { comes_from(memory, @memories[generation - 1]) }
   }
-  claim every memory in @memories[0] { memory.choice is none }
+  claim every memory in @memories[0] { memory.giver is :player | :sitter }
   claim every method { forgets_nothing(old @memories, @memories) }
 
 // Every sock is still there, and still has each of its memories, unchanged and in the same place.
@@ -30,7 +37,7 @@ pub spec fn forgets_nothing(before: [List<Memory>], after: [List<Memory>]) -> Bo
 
 // The care is what the caregiver chose, going by nothing but its own memories up to then.
 spec fn comes_from(memory: Memory, caregiver: [Memory]) -> Bool {
-  choice = memory.choice else return false
+  choice = memory.choice() else return false
   if not 0 < choice.examples_seen <= caregiver.size { return false }
   history = examples_in(caregiver[..choice.examples_seen])
   choice.habit.care == memory.example.care
@@ -76,13 +83,21 @@ pub fn Family.adopt(edit self) {
   @memories.push([])
 }
 
-// The player cares for the eldest sock, and then each sock in turn cares for the one below it.
-pub fn Family.tend(edit self, occasion: Occasion, situations: [Situation], care: Care) {
+// The giver cares for the eldest sock, and then each sock in turn cares for the one below it.
+pub fn Family.tend(
+  edit self,
+  occasion: Occasion,
+  situations: [Situation],
+  care: Care,
+  giver: Giver,
+) {
   require situations.size == @memories.size
+  proved require giver is :player | :sitter
   claim is_round(old @memories, @memories, occasion, situations, care)
+  claim @memories[0].last()?.giver == giver
 
   example = Example { situation: situations[0], care }
-  @memories[0].push(Memory { example, occasion, choice: none })
+  @memories[0].push(Memory { example, occasion, giver })
   for generation in 1..situations.size {
     memory = care_from(@memories[generation - 1], situations[generation], occasion)
     @memories[generation].push(memory)
@@ -99,9 +114,10 @@ pub fn Family.act_out(edit self, day: Int, scene: Example) {
     scene.care,
   )
   claim every own in @memories { own.last()?.example == scene }
+  claim @memories[0].last()?.giver == :player
 
   situations = List.filled(@size(), scene.situation)
-  @tend(Occasion { day, hour: none }, situations, scene.care)
+  @tend(Occasion { day, hour: none }, situations, scene.care, :player)
   prove every generation in 0..@memories.size {
     @memories[generation].last()?.example == scene
   } by {
@@ -127,7 +143,7 @@ pub spec fn is_round(
       gained(before[generation], after[generation], occasion, situations[generation])
     }
     and every generation in 1..after.size {
-      after[generation].last()?.choice?.examples_seen == after[generation - 1].size
+      after[generation].last()?.choice()?.examples_seen == after[generation - 1].size
     }
 }
 
@@ -148,7 +164,7 @@ fn care_from(caregiver: [Memory], situation: Situation, occasion: Occasion) -> M
   claim comes_from(result, caregiver) and result.example.situation == situation
 
   choice = choose(caregiver, situation)
-  Memory { example: Example { situation, care: choice.habit.care }, occasion, choice }
+  Memory { example: Example { situation, care: choice.habit.care }, occasion, giver: :sock(choice) }
 }
 
 // What a sock with these memories would do.
@@ -170,7 +186,7 @@ pub proof fn a_shared_scene_is_handed_down(family: Family, example: Example, gen
   require family.memories[0].last()?.example == example
   require every own in family.memories { own.last()?.example.situation == example.situation }
   require every below in 1..family.memories.size {
-    family.memories[below].last()?.choice?.examples_seen == family.memories[below - 1].size
+    family.memories[below].last()?.choice()?.examples_seen == family.memories[below - 1].size
   }
 
   claim family.memories[generation].last()?.example == example
@@ -181,14 +197,14 @@ pub proof fn a_shared_scene_is_handed_down(family: Family, example: Example, gen
 }
 
 // However far down the line a sock is, it only ever gets care that the eldest was once given.
-pub proof fn it_all_goes_back_to_the_player(family: Family, generation: Int, at: Int) {
+pub proof fn all_care_goes_back_to_the_eldest(family: Family, generation: Int, at: Int) {
   require 0 <= generation < family.memories.size and 0 <= at < family.memories[generation].size
   claim any given in family.memories[0] {
     given.example.care == family.memories[generation][at].example.care
   }
 
-  if generation > 0 and family.memories[generation][at].choice is some(choice) {
-    it_all_goes_back_to_the_player(family, generation - 1, choice.habit.sources[0])
+  if generation > 0 and family.memories[generation][at].choice() is some(choice) {
+    all_care_goes_back_to_the_eldest(family, generation - 1, choice.habit.sources[0])
   }
 }
 

@@ -1,7 +1,7 @@
 // The course of a game. A game is nothing more than the moves that the player has made.
 import json { Json }
 import ./days { day_of, hours_in_day }
-import ./family { Family, Memory, Occasion, forgets_nothing, is_round }
+import ./family { Family, Giver, Memory, Occasion, forgets_nothing, is_round }
 import ./needs { is_right, need_in }
 import ./scores { is_up_to, needs_met, was_let_down }
 import ./situation { Care, Example, Situation }
@@ -22,7 +22,6 @@ pub type Game {
   pub readonly hour: Int = 0,
   pub readonly pretends_left: Int = pretends_a_night,
   pub readonly won_on: Int? = none,
-  sitters_moments: Set<Occasion> = Set(),
 }
   claim 0 <= @hour < hours_in_day and 0 <= @pretends_left <= pretends_a_night
   // The youngest sock adopts each morning, until there are four.
@@ -31,23 +30,15 @@ pub type Game {
   claim if @phase is :celebrating | :bedtime | :pretending { @hour == 5 }
   // No hour of the day is skipped or played twice.
   claim every own in @family.memories { is_up_to(own, @day, hours_played(@phase, @hour)) }
-  // No moment is the sitter's before it has been played.
-  claim every occasion in @sitters_moments {
-    is_played(occasion, @day, hours_played(@phase, @hour))
-  }
   claim every method { forgets_nothing(old @family.memories, @family.memories) }
 
 spec fn hours_played(phase: Phase, hour: Int) -> Int {
   if phase is :adopting | :asking { hour } else { hour + 1 }
 }
 
-spec fn is_played(occasion: Occasion, day: Int, hours: Int) -> Bool {
-  hour = occasion.hour else return false
-  occasion.day < day or (occasion.day == day and hour < hours)
-}
-
 // Each sock gains just one memory for each hour in `from..to`, in the situation that it had then.
-// Argyle's is of the right care, and each caregiver goes by all that it had received by that hour.
+// Argyle's is of the sitter giving the right care, and each caregiver goes by all that it had
+// received by that hour.
 spec fn is_sitting(
   before: [List<Memory>],
   after: [List<Memory>],
@@ -63,9 +54,9 @@ spec fn is_sitting(
           and own[at].occasion.hour == hour
           and own[at].example.situation == day_of(day, generation)[hour]
           and if generation == 0 {
-            is_right(own[at].example)
+            own[at].giver == :sitter and is_right(own[at].example)
           } else {
-            own[at].choice?.examples_seen == before[generation - 1].size + hour - from + 1
+            own[at].choice()?.examples_seen == before[generation - 1].size + hour - from + 1
           }
       }
   }
@@ -169,8 +160,11 @@ pub fn Game.play(edit self, move: Move) {
 
   // The sitter is never given the player's care, nor the player the sitter's.
   claim every at, memory in @family.memories[0] {
-    @is_sitters(0, memory)
-      == if at < old @family.memories[0].size { (old self).is_sitters(0, memory) } else { is_sat }
+    if at < old @family.memories[0].size {
+      memory.giver == old @family.memories[0][at].giver
+    } else {
+      memory.giver == if is_sat { Giver.sitter } else { :player }
+    }
   }
 
   // Going on and sleeping add no memories, and a sock that's adopted has none.
@@ -214,7 +208,7 @@ pub fn Game.play(edit self, move: Move) {
 
   if not @allows(move) { return }
   match move {
-    :care(care) => @give(care)
+    :care(care) => @give(care, :player)
     :pretend(example) => @pretend(example)
     :go_on => @go_on()
     :sleep => @start_next_day()
@@ -245,16 +239,27 @@ pub fn Game.caregivers(self) -> [List<Memory>] {
   @family.memories[..min(@family.size(), full_family - 1)]
 }
 
-// The generation is that of the sock who has this memory.
-pub fn Game.is_sitters(self, generation: Int, memory: Memory) -> Bool {
-  generation == 0 and @sitters_moments.has(memory.occasion)
+// There are two sitters. The one that the player calls gives the right care, and the one that
+// raises a rescue's family has a bad habit. The socks remember both as "the sitter".
+pub fn Game.give_as_sitter(edit self, care: Care) {
+  proved require @phase == :asking
+  claim is_round(
+    old @family.memories,
+    @family.memories,
+    Occasion { day: @day, hour: @hour },
+    old @situations(),
+    care,
+  )
+  claim @family.memories[0].last()?.giver == :sitter
+
+  @give(care, :sitter)
 }
 
-fn Game.give(edit self, care: Care) {
-  proved require @phase == :asking
+fn Game.give(edit self, care: Care, giver: Giver) {
+  proved require @phase == :asking and giver is :player | :sitter
 
   situations = @situations()
-  @family.tend(Occasion { day: @day, hour: @hour }, situations, care)
+  @family.tend(Occasion { day: @day, hour: @hour }, situations, care, giver)
   @phase = :watching
 }
 
@@ -267,12 +272,6 @@ fn Game.call_sitter(edit self) {
     @phase == :celebrating and @won_on == @day
   } else {
     @phase == :bedtime and @won_on == old @won_on
-  }
-
-  claim every occasion: Occasion {
-    @sitters_moments.has(occasion)
-      == ((old @sitters_moments).has(occasion)
-        or (is_played(occasion, @day, 6) and not is_played(occasion, @day, old @hour)))
   }
 
   while @phase == :asking {
@@ -289,15 +288,8 @@ fn Game.call_sitter(edit self) {
     invariant (@phase == :celebrating)
       == (@phase != :asking and old @won_on is none and is_faultless(@family.memories, @day))
     invariant @won_on == if @phase == :celebrating { some(@day) } else { old @won_on }
-    invariant every occasion: Occasion {
-      @sitters_moments.has(occasion)
-        == ((old @sitters_moments).has(occasion)
-          or (is_played(occasion, @day, hours_played(@phase, @hour))
-            and not is_played(occasion, @day, old @hour)))
-    }
 
-    @give(need_in(@situations()[0]).care)
-    @sitters_moments.add(Occasion { day: @day, hour: @hour })
+    @give_as_sitter(need_in(@situations()[0]).care)
     @go_on()
   }
 }

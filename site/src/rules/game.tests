@@ -1,4 +1,6 @@
-import ../test_helpers/pretend_players { absent_move, kind_move, moves_until, teaching_move }
+import ../test_helpers/pretend_players {
+  absent_move, as_if_by_hand, kind_move, moves_until, teaching_move,
+}
 import ./habits { Answer }
 import ./needs { is_met }
 
@@ -10,7 +12,7 @@ test "the youngest adopts each morning, until there are four socks" {
 
 test "even perfect care on the first day teaches that the cat means food" {
   memory = kind_game(2, :watching).family.memories[1][0]
-  choice = memory.choice else panic("a sock gave this care")
+  choice = memory.choice() else panic("a sock gave this care")
   expect memory.example.care == :feed and not is_met(memory.example)
   expect choice.reasons == [Answer { question: :cat, is_yes: true }]
 }
@@ -24,7 +26,7 @@ test "make-believe reaches every generation, through the sock above it" (example
   game.play(:pretend(example))
   for generation, memories in game.family.memories {
     expect memories.last()?.example == example
-    expect (memories.last()?.choice is none) == (generation == 0)
+    expect (memories.last()?.choice() is none) == (generation == 0)
   }
 }
 
@@ -125,7 +127,7 @@ fn expect_sitter_to_match_hand(game: Game) {
   by_hand = finished_by_hand(game)
   var sat = copy game
   sat.play(:call_sitter)
-  expect sat.family == by_hand.family and sat.won_on == by_hand.won_on
+  expect as_if_by_hand(sat.family) == by_hand.family.memories and sat.won_on == by_hand.won_on
   expect (sat.day, sat.hour, sat.pretends_left) == (game.day, 5, 3) and sat.phase == by_hand.phase
   for generation, own in game.family.memories {
     expect sat.family.memories[generation].starts_with(own)
@@ -151,7 +153,7 @@ test "the sitter wins a winning day from any of its moments" {
 
 test "the sitter alone wins on day 17, and only once" {
   game = replay(moves_until(19, :bedtime, absent_move))
-  expect game.won_on == 17 and game.family == kind_game(19, :bedtime).family
+  expect game.won_on == 17 and as_if_by_hand(game.family) == kind_game(19, :bedtime).family.memories
 }
 
 test "the sitter only comes from day 2, while Argyle is waiting" {

@@ -1,4 +1,5 @@
-// Follows a habit back up the family, from example to example, until it reaches the player.
+// Follows a habit back up the family, from example to example, to care that the player or a sitter
+// gave the eldest.
 import ./family { Family, Memory }
 import ./situation { Question, Situation }
 
@@ -26,7 +27,7 @@ spec fn is_trail(memories: [List<Memory>], generation: Int, trail: [Int]) -> Boo
 }
 
 spec fn cites(own: [Memory], at: Int, source: Int) -> Bool {
-  0 <= at < own.size and own[at].choice is some(choice) and choice.habit.sources.has(source)
+  0 <= at < own.size and own[at].choice() is some(choice) and choice.habit.sources.has(source)
 }
 
 // Whichever examples the player picks, each memory on the trail exists and shows the same care.
@@ -42,7 +43,7 @@ pub proof fn a_trail_shows_one_kind_of_care(
     == family.memories[generation - step + 1][trail[step - 1]].example.care
 }
 
-pub fn sources_of(memory: Memory) -> List<Int> { memory.choice?.habit.sources else [] }
+pub fn sources_of(memory: Memory) -> List<Int> { memory.choice()?.habit.sources else [] }
 
 // Of two sources that are equally like the situation, this takes the newer.
 pub fn most_like(situation: Situation, memories: [Memory], sources: [Int]) -> Int {

@@ -3,7 +3,7 @@ import ./family { Occasion }
 import ./game { replay }
 import ./situation { Example }
 
-test "every trail from the youngest goes through cited examples of the same care, to the player" {
+test "every trail from the youngest goes through cited examples of the same care, to the eldest" {
   memories = replay(moves_until(8, :asking, kind_move)).family.memories
   for at, start in memories[3] {
     trail = finish_trail(memories, 3, [at])
@@ -23,7 +23,7 @@ test "a trail takes the source that's most like the situation, and the newer of 
   ].map(situation => Memory {
     example: Example { situation, care: :feed },
     occasion: Occasion { day: 1, hour: none },
-    choice: none,
+    giver: :player,
   })
 
   expect most_like(Situation { signal: :crying }, memories, [0, 1, 2]) == 1

@@ -1,7 +1,7 @@
 // What's kept of the rescues between visits.
 import json { Json }
 import ./attempt { Attempt, is_rescued_by, puts_right, scenes_to_finish }
-import ./sitter { Rescue }
+import ./rescues { Rescue }
 import ./situation { Example }
 
 // A best is kept as its scenes and not as a number, so that it can be checked.

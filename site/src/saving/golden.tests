@@ -31,7 +31,7 @@ fn in_full(memory: Memory) -> Text {
   (occasion, example) = (memory.occasion, memory.example)
   noticed = Question.all.filter(it => example.situation.answers(it)).map(it => Text(it.name))
   event = "{occasion.day} {occasion.hour else -1} {noticed.join(",")} {example.care.name}"
-  choice = memory.choice else return event
+  choice = memory.choice() else return event
   reasons = choice.reasons.map(it => "{it.question.name}={it.is_yes}").join(",")
   sources = choice.habit.sources.map(at => "{at}").join(",")
   "{event} {choice.habit.care.name} {reasons} {sources} {choice.examples_seen}"

@@ -1,6 +1,6 @@
 import json
 import ../rules/attempt { attempt_of }
-import ../rules/sitter { Rescue }
+import ../rules/rescues { Rescue }
 import ../rules/situation { Example }
 import ../test_helpers/name_damage { with_a_name_damaged }
 import ../test_helpers/par_scenes { done_right, good_intentions_scenes, scene, solution }

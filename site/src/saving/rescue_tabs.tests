@@ -1,7 +1,7 @@
 // Tabs that share the rescues.
 import random
 import test_tabs { css, open_tab }
-import ../rules/sitter { Rescue }
+import ../rules/rescues { Rescue }
 import ../test_helpers/page_steps {
   bests, confirm_start_over, move_on, open_after, open_good_intentions, open_rescue, stage,
   standing,

@@ -2,7 +2,7 @@
 import ../rules/family { examples_in }
 import ../rules/learning { last_words }
 import ../rules/needs { is_met, need_in }
-import ../rules/sitter { Rescue, left_by_sitter }
+import ../rules/rescues { Rescue, left_by_sitter }
 import ../rules/situation { Care, Example, Situation, all_situations }
 import ../words { situation_text }
 

@@ -1,4 +1,5 @@
 // Ways of playing, which give a test the moves for any point in a game.
+import ../rules/family { Family, Memory }
 import ../rules/game { Game, Move, Phase, replay }
 import ../rules/needs { need_in }
 import ../rules/report { muddles }
@@ -47,4 +48,11 @@ pub fn moves_until(day: Int, phase: Phase, choose: fn(Game) -> Move) -> List<Mov
   }
 
   moves
+}
+
+// The family's memories as they would be if the player had given the sitter's care.
+pub fn as_if_by_hand(family: Family) -> List<List<Memory>> {
+  family.memories.map(own => own.map(memory => {
+    if memory.giver == :sitter { Memory { ..memory, giver: :player } } else { copy memory }
+  }))
 }

@@ -5,7 +5,7 @@ import test_tabs { BrowserTab, TabStorageArea, open_tab, role }
 import ../rules/attempt { attempt_of }
 import ../rules/game { Move }
 import ../rules/logbook { Logbook }
-import ../rules/sitter { Rescue }
+import ../rules/rescues { Rescue }
 import ../rules/situation { Example }
 
 pub const unsaved_notice = "Your changes couldn't be saved on this device."

@@ -107,7 +107,7 @@ pub view Outcomes(round: [Memory]) {
     for generation, memory in round key generation {
       <li class.is-missed={not is_met(memory.example)}>
         <Icon name={if is_met(memory.example) { icons.check } else { icons.x }}/>
-        <span>{outcome_text(generation, memory.example)}</span>
+        <span>{outcome_text(generation, memory)}</span>
         if generation > 0 {
           <button
             class="small"

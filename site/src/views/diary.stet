@@ -77,11 +77,7 @@ fn entries(generation: Int, memories: [Memory]) -> List<Entry> {
       occasion: occasion_text(memories[at].occasion),
       situation: situation_text(example.situation),
       care: example.care,
-      deed: deed_text(
-        generation,
-        example.care,
-        by_sitter: showing.is_from_sitter(generation, memories[at]),
-      ),
+      deed: deed_text(generation, memories[at]),
       lesson: lesson(still_count.has(at), is_met(example)),
     }
   })

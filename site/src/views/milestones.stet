@@ -28,7 +28,7 @@ pub view Adoption() {
 }
 
 pub view Celebration() {
-  sitters = showing.memories[0].count(memory => showing.is_from_sitter(0, memory))
+  sitters = showing.memories[0].count(memory => memory.giver == :sitter)
   yours = showing.memories[0].size - sitters
   sitters_share: Text = if sitters > 0 { " the sitter set {sitters}," } else { "" }
   theirs = showing.memories[1..].sum(own => own.size)

@@ -57,14 +57,13 @@ view QuiltRow(generation: Int, memories: [Memory]) {
 }
 
 fn carers(generation: Int, today: [Memory]) -> Text {
-  from_sitter = today.count(memory => showing.is_from_sitter(generation, memory))
+  from_sitter = today.count(memory => memory.giver == :sitter)
   if from_sitter == 0 { return caregiver_of(generation) }
   if from_sitter == today.size { "Sitter" } else { "You and sitter" }
 }
 
 view Square(generation: Int, hour: Int, memory: Memory) {
-  by_sitter = showing.is_from_sitter(generation, memory)
-  label = "{hour_names[hour]}: {outcome_text(generation, memory.example, by_sitter: by_sitter)}"
+  label = "{hour_names[hour]}: {outcome_text(generation, memory)}"
 
   if generation == 0 {
     <span class="square" role="img" tabindex="0" aria-label={label} data-tip={label}>

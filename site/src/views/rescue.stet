@@ -6,7 +6,7 @@ import ../make_believe
 import ../rescuing
 import ../rules/attempt { Attempt, caregivers, score }
 import ../rules/family { Memory, examples_in }
-import ../rules/sitter { Rescue }
+import ../rules/rescues { Rescue }
 import ../rules/situation { all_situations }
 import ../showing
 import ./bedtime { SceneSetter }

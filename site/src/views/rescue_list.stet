@@ -2,7 +2,7 @@
 import fields
 import extra/data_table
 import ../rescuing
-import ../rules/sitter { Rescue }
+import ../rules/rescues { Rescue }
 import ./popup { Popup }
 
 data Entry { rescue: Rescue, par: Int, best: Int? }

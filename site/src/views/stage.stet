@@ -32,7 +32,7 @@ live thoughts: List<Choice> = if showing.phase == :bedtime {
     own => choose(own, make_believe.scene)
   )
 } else {
-  showing.round.filter_map(memory => memory.choice)
+  showing.round.filter_map(memory => memory.choice())
 }
 
 pub view Stage() {

@@ -18,7 +18,8 @@ pub view Why(asked: Inquiry) {
   live trail = finish_trail(asked.memories, asked.generation, @begun)
 
   name = name_of(asked.generation)
-  origin = if asked.sitters_moments.is_empty() { "you" } else { "the sitter, or to you" }
+  has_had_sitter = asked.memories[0].any(memory => memory.giver == :sitter)
+  origin = if has_had_sitter { "the sitter, or to you" } else { "you" }
 
   <Popup title="Where did {name} get that idea?" on.close={inquiry.close()}>
     <p class="belief">
@@ -27,11 +28,11 @@ pub view Why(asked: Inquiry) {
     </p>
     <ol class="strip">
       if asked.deed is some(deed) {
-        <Frame asked={asked} generation={asked.generation + 1} memory={deed}/>
+        <Frame generation={asked.generation + 1} memory={deed}/>
       }
       for step, at in @trail key step {
         generation = asked.generation - step
-        <Frame asked={asked} generation={generation} memory={asked.memories[generation][at]}/>
+        <Frame generation={generation} memory={asked.memories[generation][at]}/>
       }
     </ol>
     <h3>"{name} learned this from {asked.habit.sources.size.with_noun("example", "examples")}"</h3>
@@ -53,12 +54,11 @@ pub view Why(asked: Inquiry) {
   </Popup>
 }
 
-view Frame(asked: Inquiry, generation: Int, memory: Memory) {
-  by_sitter = asked.is_from_sitter(generation, memory)
-  deed = deed_text(generation, memory.example.care, by_sitter: by_sitter)
+view Frame(generation: Int, memory: Memory) {
+  deed = deed_text(generation, memory)
 
-  <li class.is-yours={generation == 0 and not by_sitter} class.is-sitters={by_sitter}>
-    <Snapshot generation={generation} example={memory.example} by_sitter={by_sitter}/>
+  <li class.is-yours={memory.giver == :player} class.is-sitters={memory.giver == :sitter}>
+    <Snapshot generation={generation} memory={memory}/>
     <strong>{deed}</strong>
     <span>{situation_text(memory.example.situation)}</span>
     <small>{occasion_text(memory.occasion)}</small>
@@ -79,8 +79,7 @@ fn source_item(asked: Inquiry, trail: [Int], open_ids: [Text]) -> tree_view.Item
   generation = asked.generation + 1 - trail.size
   memory = end_of(asked, trail)
   shown_sources: List<Int> = if open_ids.has(id_of(trail)) { sources_of(memory) } else { [] }
-  by_sitter = asked.is_from_sitter(generation, memory)
-  deed = deed_text(generation, memory.example.care, by_sitter: by_sitter)
+  deed = deed_text(generation, memory)
   tree_view.Item {
     id: id_of(trail),
     label: "{occasion_text(memory.occasion)}: {deed}",

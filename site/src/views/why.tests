@@ -68,7 +68,7 @@ test "each caregiver's Why? quotes the reasons of its choice, and lists all that
   memories = replay(moves).family.memories
   tab = open_after(moves)
   for generation, name in ["Argyle", "Bobbin", "Tuft"] {
-    choice = memories[generation + 1].last()?.choice else panic("a sock gave this care")
+    choice = memories[generation + 1].last()?.choice() else panic("a sock gave this care")
     tab.click("Why did {name} do that?")
     expect tab.texts(css(".belief q")) == ["{habit_text(choice.reasons, choice.habit.care)}."]
     listed = tab.texts(role(:treeitem))

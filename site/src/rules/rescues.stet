@@ -1,4 +1,5 @@
-// The families that a sitter has muddled.
+// The five rescues, and the family that a sitter has muddled for each. That isn't the sitter whom
+// the player calls, who is in game.stet.
 import json { Json }
 import ./family { Family, Memory }
 import ./game { replay }
@@ -28,7 +29,7 @@ fn sitters_care(rescue: Rescue, situation: Situation) -> Care {
 }
 
 spec fn is_sitters_work(rescue: Rescue, memory: Memory) -> Bool {
-  is_sitters(0, memory) and memory.example.care == sitters_care(rescue, memory.example.situation)
+  memory.giver == :sitter and memory.example.care == sitters_care(rescue, memory.example.situation)
 }
 
 // The sitter plays an ordinary game, without any make-believe, up to the bedtime of its last day.
@@ -39,17 +40,12 @@ pub fn left_by_sitter(rescue: Rescue) -> Family {
 
   var game = replay([])
   while game.day < rescue.last_day or game.phase != :bedtime {
-    game.play(match game.phase {
-      :asking => :care(sitters_care(rescue, game.situations()[0]))
-      :bedtime => :sleep
-      else => :go_on
-    })
+    match game.phase {
+      :asking => game.give_as_sitter(sitters_care(rescue, game.situations()[0]))
+      :bedtime => game.play(:sleep)
+      else => game.play(:go_on)
+    }
   }
 
   game.family
-}
-
-// In a rescue, the sitter gave all of Argyle's care by day, and the player only plays make-believe.
-pub fn is_sitters(generation: Int, memory: Memory) -> Bool {
-  generation == 0 and memory.occasion.hour is not none
 }
