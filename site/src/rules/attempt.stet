@@ -1,13 +1,10 @@
 // One try at putting a sitter's family right.
-import ./family { Family, examples_in }
+import ./family { Family, caregiver_count, caregivers_in, examples_in }
 import ./learning { last_words, learn }
 import ./needs { is_met, is_right }
 import ./report { blind_spots }
 import ./rescues { Rescue, left_by_sitter }
 import ./situation { Example, Situation, all_situations }
-
-// These are Argyle, Bobbin and Tuft. Lint doesn't count.
-pub const caregivers = 3
 
 pub type Attempt {
   pub readonly rescue: Rescue,
@@ -83,17 +80,10 @@ pub fn catch_up(edit attempt: Attempt, scenes: [Example]) {
   }
 }
 
-// Whether these scenes get all three to 64. Every sock remembers a scene just as it was staged, so
-// this doesn't have to act them out.
-pub fn puts_right(rescue: Rescue, scenes: [Example]) -> Bool {
+pub fn would_finish(rescue: Rescue, scenes: [Example]) -> Bool {
   claim result == is_rescued_by(rescue, scenes)
 
-  left = left_by_sitter(rescue).memories
-  for generation in 0..caregivers {
-    if not is_faultless(examples_in(left[generation]) + scenes) { return false }
-  }
-
-  true
+  is_put_right(left_by_sitter(rescue), after: scenes)
 }
 
 // How many of these scenes it takes to get all three to 64, if they ever do.
@@ -104,9 +94,10 @@ pub fn scenes_to_finish(rescue: Rescue, scenes: [Example]) -> Int? {
 
   // A sock does what was last done for it in a situation, so there's no need to grow a tree while
   // that's wrong anywhere. This keeps a long attempt from slowing every visit.
-  left = left_by_sitter(rescue).memories[..caregivers].map(own => examples_in(own))
+  family = left_by_sitter(rescue)
   var misleading = Set<Situation>()
-  for history in left {
+  for own in caregivers_in(family.memories) {
+    history = examples_in(own)
     for at in last_words(history) {
       if not is_met(history[at]) { misleading.add(history[at].situation) }
     }
@@ -119,25 +110,30 @@ pub fn scenes_to_finish(rescue: Rescue, scenes: [Example]) -> Int? {
       _ = misleading.add(scene.situation)
     }
 
-    if misleading.is_empty() and left.all(history => is_faultless(history + scenes[..=at])) {
-      return at + 1
-    }
+    if misleading.is_empty() and is_put_right(family, after: scenes[..=at]) { return at + 1 }
   }
 
   none
 }
 
-fn is_put_right(family: Family) -> Bool {
-  claim result == all_three_are_right(family)
+// Whether all three caregivers get 64 right, or would after these further scenes. Every sock
+// remembers a scene just as it was staged, so this doesn't have to act them out.
+fn is_put_right(family: Family, after: [Example] = []) -> Bool {
+  claim result
+    == (family.memories.size >= 3 and every generation in 0..3 {
+      is_always_right(examples_in(family.memories[generation]) + after)
+    })
 
-  for generation in 0..caregivers {
-    if not is_faultless(examples_in(family.memories[generation])) { return false }
+  claim if after.is_empty() { result == all_three_are_right(family) }
+
+  for generation in 0..caregiver_count {
+    if not has_no_blind_spot(examples_in(family.memories[generation]) + after) { return false }
   }
 
   true
 }
 
-fn is_faultless(history: [Example]) -> Bool {
+fn has_no_blind_spot(history: [Example]) -> Bool {
   require history.size > 0
   claim result == is_always_right(history)
 

@@ -3,6 +3,10 @@ import ./habits { Answer, Habit, Habits, are_true_of }
 import ./learning { cites_what_fits, is_taught_by, learn }
 import ./situation { Care, Example, Situation }
 
+// Argyle, Bobbin and Tuft are the tiny caregivers. Lint is only there for Tuft to care for.
+pub const caregiver_count = 3
+pub const full_family = caregiver_count + 1
+
 // An occasion that has no hour is a game of make-believe, at bedtime.
 pub data Occasion { day: Int, hour: Int? }
 
@@ -54,6 +58,11 @@ spec fn follows_from(choice: Choice, history: [Example], situation: Situation) -
     and are_true_of(choice.reasons, situation)
     and is_taught_by(choice.habit, history)
     and cites_what_fits(choice.habit, choice.reasons, history)
+}
+
+// The memories of each sock that has a smaller one to care for, or would go on to adopt one.
+pub fn caregivers_in(memories: [List<Memory>]) -> [List<Memory>] {
+  memories[..min(memories.size, caregiver_count)]
 }
 
 pub fn examples_in(memories: [Memory]) -> List<Example> {

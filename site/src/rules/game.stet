@@ -1,13 +1,11 @@
 // The course of a game. A game is nothing more than the moves that the player has made.
 import json { Json }
 import ./days { day_of, hours_in_day }
-import ./family { Family, Giver, Memory, Occasion, forgets_nothing, is_round }
+import ./family { Family, Giver, Memory, Occasion, forgets_nothing, full_family, is_round }
 import ./needs { is_right, need_in }
 import ./scores { is_up_to, needs_met, was_let_down }
 import ./situation { Care, Example, Situation }
 
-// That's three tiny caregivers, and one more for the tiniest of them to care for.
-pub const full_family = 4
 pub const pretends_a_night = 3
 
 pub type Phase = asking | watching | celebrating | bedtime | pretending | adopting
@@ -62,10 +60,15 @@ spec fn is_sitting(
   }
 }
 
-spec fn is_faultless(memories: [List<Memory>], day: Int) -> Bool {
+// On this day, the three tiny caregivers met six needs each.
+spec fn met_every_need(memories: [List<Memory>], day: Int) -> Bool {
   memories.size == 4 and every generation in 1..4 { needs_met(memories[generation], day) == 6 }
 }
 
+pub fn Game.new() -> Game { Game {} }
+
+// The plain meaning of a list of moves. The page never calls this, and loads a save by `catch_up`,
+// which the tests compare with it. So neither should be written in terms of the other.
 pub fn replay(moves: [Move]) -> Game {
   // Every saved move is played, once and in order.
   claim Game.play.calls.size == moves.size
@@ -188,14 +191,14 @@ pub fn Game.play(edit self, move: Move) {
   spec is_judged = (is_sat or (move == :go_on and old @phase == :watching and old @hour == 5))
     and old @day >= 4
     and old @won_on is none
-  claim if is_judged and is_faultless(@family.memories, @day) {
+  claim if is_judged and met_every_need(@family.memories, @day) {
     @won_on == @day
   } else {
     @won_on == old @won_on
   }
 
   claim if counts {
-    (@phase == :celebrating) == (is_judged and is_faultless(@family.memories, @day))
+    (@phase == :celebrating) == (is_judged and met_every_need(@family.memories, @day))
   }
 
   // Nobody wins on a day when a tiny caregiver got something wrong, or is denied a faultless one.
@@ -234,11 +237,6 @@ pub fn Game.situations(self) -> List<Situation> {
   List.filled_by(@family.size(), generation => day_of(@day, generation)[@hour])
 }
 
-// The memories of each sock that has a smaller one to care for, or is about to adopt one.
-pub fn Game.caregivers(self) -> [List<Memory>] {
-  @family.memories[..min(@family.size(), full_family - 1)]
-}
-
 // There are two sitters. The one that the player calls gives the right care, and the one that
 // raises a rescue's family has a bad habit. The socks remember both as "the sitter".
 pub fn Game.give_as_sitter(edit self, care: Care) {
@@ -268,7 +266,7 @@ fn Game.call_sitter(edit self) {
   proved require @phase == :asking and @day >= 2
   claim @day == old @day and @pretends_left == old @pretends_left
   claim is_sitting(old @family.memories, @family.memories, @day, old @hour, 6)
-  claim if old @won_on is none and is_faultless(@family.memories, @day) {
+  claim if old @won_on is none and met_every_need(@family.memories, @day) {
     @phase == :celebrating and @won_on == @day
   } else {
     @phase == :bedtime and @won_on == old @won_on
@@ -286,7 +284,7 @@ fn Game.call_sitter(edit self) {
       hours_played(@phase, @hour),
     )
     invariant (@phase == :celebrating)
-      == (@phase != :asking and old @won_on is none and is_faultless(@family.memories, @day))
+      == (@phase != :asking and old @won_on is none and met_every_need(@family.memories, @day))
     invariant @won_on == if @phase == :celebrating { some(@day) } else { old @won_on }
 
     @give_as_sitter(need_in(@situations()[0]).care)

@@ -92,7 +92,7 @@ test "a family can recover from any start" (cares: [Care; 24]) {
 
 // The moves that give these cares in turn, however many days that takes.
 fn rounds(cares: [Care]) -> List<Move> {
-  var game = replay([]), moves = List<Move>()
+  var game = Game(), moves = List<Move>()
   for care in cares {
     game.play(:care(care))
     moves.push(:care(care))

@@ -1,6 +1,6 @@
 // What's kept of the rescues between visits.
 import json { Json }
-import ./attempt { Attempt, is_rescued_by, puts_right, scenes_to_finish }
+import ./attempt { Attempt, is_rescued_by, scenes_to_finish, would_finish }
 import ./rescues { Rescue }
 import ./situation { Example }
 
@@ -32,7 +32,7 @@ pub fn Logbook.best(self, rescue: Rescue) -> Int? {
   }
 
   scenes = @record(rescue).best_scenes
-  if not puts_right(rescue, scenes) { return none }
+  if not would_finish(rescue, scenes) { return none }
   scenes.size
 }
 

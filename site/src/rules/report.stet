@@ -1,5 +1,5 @@
 // How well the socks are doing. This is for the player's eyes, and the socks never learn from it.
-import ./family { habits_from }
+import ./family { caregivers_in, habits_from }
 import ./game { Game }
 import ./habits { Habits }
 import ./needs { is_met, is_right, need_in }
@@ -18,7 +18,8 @@ pub fn blind_spots(habits: Habits) -> List<Situation> {
 // The situations that went wrong today, and that some caregiver would still get wrong. A sock may
 // have outgrown its mistake by bedtime, but the one below it will still have the bad example.
 pub fn muddles(game: Game) -> List<Situation> {
-  still_wrong = game.caregivers().filter_map(own => habits_from(own)).flat_map(blind_spots)
+  still_wrong =
+    caregivers_in(game.family.memories).filter_map(own => habits_from(own)).flat_map(blind_spots)
   var found = List<Situation>()
   for memories in game.family.memories {
     for memory in memories {
@@ -35,7 +36,7 @@ pub data Quirk { generation: Int, situation: Situation }
 
 // Something that the youngest imperfect caregiver would still get wrong.
 pub fn last_quirk(game: Game) -> Quirk? {
-  for generation, memories in reverse game.caregivers() {
+  for generation, memories in reverse caregivers_in(game.family.memories) {
     habits = habits_from(memories) else continue
     if blind_spots(habits).first() is some(situation) { return Quirk { generation, situation } }
   }

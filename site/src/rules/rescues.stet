@@ -2,7 +2,7 @@
 // the player calls, who is in game.stet.
 import json { Json }
 import ./family { Family, Memory }
-import ./game { replay }
+import ./game { Game }
 import ./needs { need_in }
 import ./situation { Care, Situation }
 
@@ -38,7 +38,7 @@ pub fn left_by_sitter(rescue: Rescue) -> Family {
   claim every own in result.memories { own.size > 0 }
   claim every memory in result.memories[0] { is_sitters_work(rescue, memory) }
 
-  var game = replay([])
+  var game = Game()
   while game.day < rescue.last_day or game.phase != :bedtime {
     match game.phase {
       :asking => game.give_as_sitter(sitters_care(rescue, game.situations()[0]))

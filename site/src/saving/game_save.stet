@@ -1,6 +1,6 @@
 // What's saved of the player's own game.
 import json { Json }
-import ../rules/game { Game, Move, catch_up, replay }
+import ../rules/game { Game, Move, catch_up }
 import ./shelves
 import ./tab_copy { Contents }
 
@@ -11,7 +11,7 @@ Save is Json { is_saved = true }
 // The moves, and the game that comes of them.
 pub type GameSave { pub readonly moves: List<Move>, pub readonly game: Game }
 
-pub fn GameSave.new() -> GameSave { GameSave { moves: [], game: replay([]) } }
+pub fn GameSave.new() -> GameSave { GameSave { moves: [], game: Game() } }
 
 // `seen` has the moves of the game that the player was looking at. Another tab may have gone on
 // from there, or started over, without this one having heard yet.

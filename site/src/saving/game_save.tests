@@ -1,3 +1,4 @@
+import ../rules/game { replay }
 import ../rules/situation { Example }
 import ../test_helpers/name_damage { with_a_name_damaged }
 import ../test_helpers/pretend_players { kind_move, moves_until, teaching_move }
@@ -18,7 +19,7 @@ test "every name in a save has to be there, and be one that's written" (scene: E
 
 // A move that counts always changes the phase.
 fn could_be_played(moves: [Move]) -> Bool {
-  var game = replay([])
+  var game = Game()
   for move in moves {
     before = game.phase
     game.play(move)

@@ -1,6 +1,6 @@
 // Ways of playing, which give a test the moves for any point in a game.
 import ../rules/family { Family, Memory }
-import ../rules/game { Game, Move, Phase, replay }
+import ../rules/game { Game, Move, Phase }
 import ../rules/needs { need_in }
 import ../rules/report { muddles }
 import ../rules/situation { Care, Example }
@@ -39,7 +39,7 @@ pub fn careless_move(game: Game) -> Move {
 }
 
 pub fn moves_until(day: Int, phase: Phase, choose: fn(Game) -> Move) -> List<Move> {
-  var game = replay([]), moves = List<Move>()
+  var game = Game(), moves = List<Move>()
   while game.day != day or game.phase != phase {
     if game.day > day { panic("that day went by without that phase") }
     move = choose(game)

@@ -4,8 +4,7 @@ import ../art/props { PropIcon }
 import ../cast { caregiver_of, name_of }
 import ../inquiry
 import ../rules/days { hours_in_day }
-import ../rules/family { Memory }
-import ../rules/game { full_family }
+import ../rules/family { Memory, full_family }
 import ../rules/needs { is_met }
 import ../rules/scores { daytime, needs_met }
 import ../session

@@ -4,8 +4,8 @@ import ../art/sock { Portrait }
 import ../cast { character, name_of }
 import ../make_believe
 import ../rescuing
-import ../rules/attempt { Attempt, caregivers, score }
-import ../rules/family { Memory, examples_in }
+import ../rules/attempt { Attempt, score }
+import ../rules/family { Memory, caregivers_in, examples_in }
 import ../rules/rescues { Rescue }
 import ../rules/situation { all_situations }
 import ../showing
@@ -56,7 +56,7 @@ pub view Scoreboard(attempt: Attempt) {
     <h2>{attempt.rescue.title}</h2>
     <p class="goal">"Every scene counts, so use as few as you can."</p>
     <ul>
-      for generation, memories in showing.memories[..caregivers] key generation {
+      for generation, memories in caregivers_in(showing.memories) key generation {
         <Score generation={generation} memories={memories}/>
       }
     </ul>

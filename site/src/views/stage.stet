@@ -4,8 +4,7 @@ import ../art/room { Room }
 import ../art/sock { Sock, face_after, face_for }
 import ../cast { character }
 import ../make_believe
-import ../rules/attempt { caregivers }
-import ../rules/family { Choice, Memory, choose }
+import ../rules/family { Choice, Memory, caregivers_in, choose }
 import ../rules/situation { Situation }
 import ../session
 import ../showing
@@ -28,9 +27,7 @@ fn acted_scene() -> List<Situation> {
 
 // While a scene is being set, the caregivers say what they'd do in it.
 live thoughts: List<Choice> = if showing.phase == :bedtime {
-  showing.memories[..min(showing.memories.size, caregivers)].map(
-    own => choose(own, make_believe.scene)
-  )
+  caregivers_in(showing.memories).map(own => choose(own, make_believe.scene))
 } else {
   showing.round.filter_map(memory => memory.choice())
 }
