@@ -25,5 +25,9 @@ pub fn press(event: KeyEvent) {
   })
 
   care = @listener.press(event, commands) else return
-  if showing.phase == :bedtime { make_believe.act_out(care) } else { session.play(:care(care)) }
+  match showing.phase {
+    :asking => session.play(:care(care))
+    :bedtime => make_believe.act_out(care)
+    else => {}
+  }
 }

@@ -3,39 +3,40 @@ import ./rescuing
 import ./rules/report { muddles }
 import ./rules/situation { Care, Example, Situation }
 import ./session
-import ./showing
+import ./showing { Mode }
 
 const plain_scene = Situation { signal: :crying }
 
-var own_scene: Situation? = none
-var rescue_scene = plain_scene
+// What the player has set so far. The game's draft waits for them while they're in a rescue.
+var drafts = Map<Mode, Situation>()
 
-pub live can_set_scene =
-  showing.phase == :bedtime and (rescuing.is_open or session.current.pretends_left > 0)
-
-pub live suggestions = muddles(session.current)
-
-pub live scene: Situation = if rescuing.is_open {
-  @rescue_scene
-} else {
-  @own_scene else (@suggestions.first() else plain_scene)
+// A rescue suggests nothing.
+pub live suggestions: List<Situation> = match showing.mode {
+  :own_game => muddles(session.current)
+  :rescue => []
 }
 
-pub fn set_scene(scene: Situation) {
-  if rescuing.is_open { @rescue_scene = scene } else { @own_scene = scene }
-}
+pub live scene: Situation = @drafts.get(showing.mode) else (@suggestions.first() else plain_scene)
+
+pub fn set_scene(scene: Situation) { @drafts[showing.mode] = scene }
 
 pub fn act_out(care: Care) {
   example = Example { situation: @scene, care }
-  if rescuing.is_open { rescuing.act_out(example) } else { session.play(:pretend(example)) }
+  match showing.mode {
+    :own_game => session.play(:pretend(example))
+    :rescue => rescuing.act_out(example)
+  }
 }
 
-// Each new scene starts from the first suggestion.
-task clear_stage {
+// A draft is dropped as soon as its family moves on, in this tab or another.
+task drop_games_draft {
   restart on session.current.day, session.current.pretends_left, session.current.phase
 
-  @own_scene = none
+  _ = @drafts.swap_remove(:own_game)
 }
 
-// A rescue suggests nothing.
-pub fn clear_rescue_stage() { @rescue_scene = plain_scene }
+task drop_rescues_draft {
+  restart on rescuing.times_changed
+
+  _ = @drafts.swap_remove(:rescue)
+}

@@ -1,14 +1,13 @@
 // The rescue that this tab has open.
 import json { Json }
 import storage
-import ./make_believe
+import ./playout
 import ./rules/attempt { Attempt, attempt_of, catch_up }
 import ./rules/logbook { Logbook }
 import ./rules/rescues { Rescue }
 import ./rules/situation { Example }
 import ./saving/rescue_save { RescueSave }
 import ./saving/tab_copy { tab_copy }
-import ./showing
 
 live save = tab_copy(:rescues, RescueSave(), on.outside_change: follow_save())
 
@@ -25,6 +24,10 @@ pub live is_listing = @place.value.is_listing
 pub var current: Attempt? = @place.value.rescue.map(chosen => saved_attempt(chosen))
 pub live rescue: Rescue? = @current?.rescue
 pub live is_open = @current is not none
+
+// This goes up whenever `current` is replaced, even by an equal one, as when Try again is pressed
+// before the first scene.
+pub var times_changed = 0
 
 // Whether the latest scene is still on the stage.
 pub var is_watching = false
@@ -44,8 +47,8 @@ pub fn open(rescue: Rescue?) {
 }
 
 fn show(take attempt: Attempt?) {
-  showing.skip_ahead()
-  make_believe.clear_rescue_stage()
+  playout.skip_ahead()
+  @times_changed += 1
   @is_watching = false
   @current = attempt
 }
@@ -57,7 +60,7 @@ pub fn act_out(scene: Example) {
   if not record(attempt) { return }
   show(attempt)
   @is_watching = true
-  showing.play_out()
+  playout.start(attempt.family.size())
 }
 
 pub fn go_on() { @is_watching = false }

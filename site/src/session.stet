@@ -1,9 +1,9 @@
 // The player's own game.
+import ./playout
 import ./rescuing
 import ./rules/game { Game, Move }
 import ./saving/game_save { GameSave }
 import ./saving/tab_copy { tab_copy }
-import ./showing
 
 live save = tab_copy(:game, GameSave(), on.outside_change: follow_save())
 
@@ -19,10 +19,10 @@ pub var was_too_slow = false
 pub fn play(move: Move, is_too_slow: Bool = false) {
   if rescuing.is_open or not @current.allows(move) { return }
   if not record(move) { return }
-  showing.skip_ahead()
+  playout.skip_ahead()
   @is_player_here = true
   @was_too_slow = is_too_slow
-  if move is :care(_) | :pretend(_) { showing.play_out() }
+  if move is :care(_) | :pretend(_) { playout.start(@current.family.size()) }
 }
 
 // If this tab was behind, it's only brought up to date. The move may be meant for a moment that's
@@ -44,7 +44,8 @@ fn follow_save() {
 }
 
 fn forget_latest_move() {
-  if not rescuing.is_open { showing.skip_ahead() }
+  // A rescue's scene goes on playing out, whatever becomes of the game behind it.
+  if not rescuing.is_open { playout.skip_ahead() }
   @is_player_here = false
   @was_too_slow = false
 }

@@ -1,37 +1,60 @@
-// The family that's on show, which is a rescue's or else the player's own, and how much of its
-// latest round has been shown so far.
+// The family that's on show, which is a rescue's or else the player's own. The views that draw both
+// read this, and needn't know which it is.
+import ./playout
 import ./rescuing
+import ./rules/attempt { Attempt }
 import ./rules/family { Family, Memory }
-import ./rules/game { Phase }
+import ./rules/game { Game, Phase }
 import ./session
 
-const beat = 1.1s
+pub type Mode = own_game | rescue
 
-live family: Family = rescuing.current?.family else session.current.family
+data Show { mode: Mode, family: Family, phase: Phase, can_set_scene: Bool, is_scene_on_stage: Bool }
 
-// A rescue is one long bedtime, and is celebrated once its last scene has played out.
-pub live phase: Phase = match rescuing.current {
-  none => session.current.phase
-  some(attempt) if attempt.is_done and not @is_playing_out => :celebrating
-  some(_) => if rescuing.is_watching { :pretending } else { :bedtime }
+fn show_game(game: Game) -> Show {
+  Show {
+    mode: :own_game,
+    family: game.family,
+    phase: game.phase,
+    can_set_scene: game.phase == :bedtime and game.pretends_left > 0,
+    is_scene_on_stage: game.phase == :pretending,
+  }
 }
 
-pub live is_rescued = rescuing.is_open and @phase == :celebrating
+// A rescue is one long bedtime. It's celebrated once its last scene has played out, and that scene
+// stays on the stage.
+fn show_rescue(attempt: Attempt) -> Show {
+  is_over = attempt.is_done and not playout.is_running
+  is_acted = is_over or rescuing.is_watching
+  Show {
+    mode: :rescue,
+    family: attempt.family,
+    phase: if is_over { :celebrating } else if is_acted { :pretending } else { :bedtime },
+    can_set_scene: not is_acted,
+    is_scene_on_stage: is_acted,
+  }
+}
 
-// A round is settled all at once, and then shown one sock at a time.
-var turns_hidden = 0
+live show: Show = match rescuing.current {
+  some(attempt) => show_rescue(attempt)
+  none => show_game(session.current)
+}
+
+live family: Family = @show.family
+pub live mode: Mode = @show.mode
+pub live phase: Phase = @show.phase
+pub live can_set_scene = @show.can_set_scene
+pub live is_scene_on_stage = @show.is_scene_on_stage
 
 // Each sock's memories, without one that the stage hasn't got to yet.
-pub live memories: List<List<Memory>> = without_last_turns(@family, @turns_hidden)
+pub live memories: List<List<Memory>> = without_last_turns(@family, playout.turns_hidden)
 
-// The care that's on the stage, eldest first. A rescue's last scene stays there.
-pub live round: List<Memory> = if @phase is :watching | :pretending or @is_rescued {
-  @memories[..@memories.size - @turns_hidden].map(own => own[own.size - 1])
+// The care that's on the stage, eldest first.
+pub live round: List<Memory> = if @phase == :watching or @is_scene_on_stage {
+  @memories[..@memories.size - playout.turns_hidden].map(own => own[own.size - 1])
 } else {
   []
 }
-
-pub live is_playing_out = @turns_hidden > 0
 
 fn without_last_turns(family: Family, count: Int) -> List<List<Memory>> {
   claim result.size == family.memories.size
@@ -43,19 +66,4 @@ fn without_last_turns(family: Family, count: Int) -> List<List<Memory>> {
   var shown = copy family.memories
   for generation in shown.size - count..shown.size { _ = shown[generation].pop() }
   shown
-}
-
-pub fn skip_ahead() {
-  play_out.stop()
-  @turns_hidden = 0
-}
-
-pub action play_out() {
-  restart if running
-
-  @turns_hidden = @family.size() - 1
-  while @turns_hidden > 0 {
-    await sleep(beat)
-    @turns_hidden -= 1
-  }
 }

@@ -4,6 +4,7 @@ import ../art/props { PropIcon }
 import ../cast { name_of }
 import ../inquiry
 import ../keys { key_for }
+import ../playout
 import ../rescuing
 import ../rules/family { Memory }
 import ../rules/needs { is_met }
@@ -75,9 +76,9 @@ pub view GoOn(label: Str) {
   <button
     class="primary"
     autofocus
-    on.click={if showing.is_playing_out { showing.skip_ahead() } else { go_on() }}
+    on.click={if playout.is_running { playout.skip_ahead() } else { go_on() }}
   >
-    if showing.is_playing_out { "Skip" } else { "{label}" }
+    if playout.is_running { "Skip" } else { "{label}" }
     <Icon name={icons.arrow_right}/>
   </button>
 }

@@ -4,7 +4,6 @@ import extra/data_table { DataTable }
 import ../art/props { PropIcon }
 import ../cast { name_of }
 import ../inquiry
-import ../make_believe
 import ../rules/family { Memory, examples_in }
 import ../rules/learning { last_words }
 import ../rules/needs { is_met }
@@ -26,7 +25,7 @@ pub view Diary(generation: Int) {
     data_table.column("situation", "Situation"),
     data_table.column("deed", "What happened"),
     data_table.column("lesson", "Lesson", filter: true),
-    data_table.actions_column("Actions", width: if make_believe.can_set_scene { 160 } else { 80 }),
+    data_table.actions_column("Actions", width: if showing.can_set_scene { 160 } else { 80 }),
   ]
   live table = data_table.table(
     entries(generation, @memories),

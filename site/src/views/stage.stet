@@ -14,15 +14,12 @@ import ../words { care_title, main_reason, room_text }
 const spots = [215, 425, 590, 720]
 const shift_for_each_missing = 55
 
-live situations: List<Situation> = match showing.phase {
-  :bedtime => List.filled(showing.memories.size, make_believe.scene)
-  :pretending => acted_scene()
-  :celebrating if showing.is_rescued => acted_scene()
-  else => session.current.situations()
-}
-
-fn acted_scene() -> List<Situation> {
+live situations: List<Situation> = if showing.phase == :bedtime {
+  List.filled(showing.memories.size, make_believe.scene)
+} else if showing.is_scene_on_stage {
   List.filled(showing.memories.size, showing.round[0].example.situation)
+} else {
+  session.current.situations()
 }
 
 // While a scene is being set, the caregivers say what they'd do in it.

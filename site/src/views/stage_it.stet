@@ -2,10 +2,11 @@
 import ../inquiry
 import ../make_believe
 import ../rules/situation { Situation }
+import ../showing
 
 // `which` tells a screen reader this button from the others in its dialog.
 pub view StageIt(situation: Situation, which: Str) {
-  if make_believe.can_set_scene {
+  if showing.can_set_scene {
     <button class="small" aria-label="Stage it: {which}" on.click={put_on_stage(situation)}>
       "Stage it"
     </button>
