@@ -4,7 +4,7 @@ import ../make_believe { set_scene }
 import ../rules/situation { Signal, Situation }
 import ../session
 import ../words { situation_text }
-import ./controls { CareButtons, Prompt }
+import ./control_parts { CareButtons, Prompt }
 
 pub view Bedtime() {
   left = session.current.pretends_left

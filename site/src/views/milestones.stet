@@ -9,7 +9,7 @@ import ../rules/report { Quirk, last_quirk }
 import ../session
 import ../showing
 import ../words { care_title, situation_text }
-import ./controls { GoOn, Prompt }
+import ./control_parts { GoOn, Prompt }
 
 table arrival(generation: Int) -> Str {
   1    => "A smaller sock fell out of the dryer. Argyle means to raise it exactly as you would. You still look after Argyle, but with Bobbin you can only watch."
@@ -24,7 +24,7 @@ pub view Adoption() {
     title="{name_of(youngest - 1)} has adopted {name_of(youngest)}!"
     detail={arrival(youngest)}
   />
-  <div><GoOn label="Start the day"/></div>
+  <div><GoOn label="Start the day" on.go_on={session.play(:go_on)}/></div>
 }
 
 pub view Celebration() {
@@ -43,7 +43,7 @@ pub view Celebration() {
     <p class="heirloom">"There isn't one odd habit left among the three of them."</p>
   }
   <div class="row">
-    <GoOn label="Keep playing"/>
+    <GoOn label="Keep playing" on.go_on={session.play(:go_on)}/>
     <button on.click={rescuing.open_list()}><Icon name={icons.life_buoy}/>"Rescues"</button>
   </div>
 }

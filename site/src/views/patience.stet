@@ -1,22 +1,25 @@
 // The pet doesn't wait forever. If the player lets its patience run out, that's an example too.
 import storage
-import ../rescuing
 import ../session
 
 const patience_seconds = 20
 
 live waits_forever = storage.slot("waits-forever", false)
 
-// A length of yarn, which unravels. It starts afresh each time that it's drawn, so it stays drawn
-// while a rescue is open, and shows nothing.
-pub view Patience(is_paused: Bool) {
-  var seconds_left = patience_seconds
+// This outlasts the view, so that after a rescue the clock goes on from where it was.
+var seconds_left = patience_seconds
 
+task rewind {
+  restart on session.current.phase
+
+  @seconds_left = patience_seconds
+}
+
+// A length of yarn, which unravels for as long as it's drawn.
+pub view Patience(is_paused: Bool) {
   // Only the player's own move may replace a damaged save, so the clock waits for that.
-  live is_limited = session.is_player_here
-    and not @waits_forever.value
-    and not session.is_save_damaged
-    and not rescuing.is_open
+  live is_limited =
+    session.is_player_here and not @waits_forever.value and not session.is_save_damaged
 
   task unravel {
     run while @is_limited and not is_paused

@@ -10,7 +10,7 @@ import ../rules/rescues { Rescue }
 import ../rules/situation { all_situations }
 import ../showing
 import ./bedtime { SceneSetter }
-import ./controls { CareButtons, Caring, Outcomes, Prompt }
+import ./control_parts { CareButtons, Outcomes, Prompt, Verdict }
 
 table sitters_habit(rescue: Rescue) -> Str {
   :good_intentions     => "None: the socks jumped to conclusions"
@@ -39,7 +39,11 @@ pub view RescueControls(attempt: Attempt) {
       />
       <Outcomes round={showing.round}/>
     }
-    else => <Caring/>
+    else => {
+      <Verdict memory={showing.round[0]} was_too_slow={false} on.go_on={rescuing.go_on()}/>
+      <CareButtons chosen={showing.round[0].example.care}/>
+      <Outcomes round={showing.round}/>
+    }
   }
   <div class="row">
     if showing.phase == :bedtime {

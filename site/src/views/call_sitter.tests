@@ -1,3 +1,4 @@
+// "Call the sitter", which caring.stet draws.
 import test_tabs { BrowserTab, css, open_tab, role, wait }
 import ../rules/situation { Example }
 import ../test_helpers/page_steps {
