@@ -1,4 +1,3 @@
-import icons { Icon }
 import widgets/dialog
 import widgets/tooltips
 import ./art/sock { SockDefinitions }
@@ -7,16 +6,18 @@ import ./keys
 import ./rescuing
 import ./saving/shelves
 import ./session
+import ./showing { Mode }
 import ./views/care_label { CareLabel }
 import ./views/controls { Controls }
 import ./views/diary { Diary }
+import ./views/masthead { Masthead }
 import ./views/mind { Mind }
-import ./views/patience { PatienceSwitch }
+import ./views/notices { DamagedGameNotice, DamagedRescuesNotice, UnsavedNotice }
+import ./views/patience
 import ./views/quilt { Quilt }
 import ./views/rescue { Scoreboard }
-import ./views/rescue_list { DamageNotice, RescueList }
+import ./views/rescue_list { RescueList }
 import ./views/stage { Stage }
-import ./views/unsaved { UnsavedNotice }
 import ./views/why { Why }
 import ./words { hour_names }
 
@@ -46,39 +47,47 @@ task follow_width {
   }
 }
 
+type Panel = care_label | scores
+
+data Layout {
+  under_stage: List<Panel> = [],
+  above_trees: List<Panel> = [],
+  below_trees: List<Panel> = [],
+}
+
+// In one column the trees come straight after the controls. It's the other panels that move, and
+// not by CSS, so that the trees keep their zoom and Tab goes in the order that's seen.
+table layout_for(is_narrow: Bool, mode: Mode) -> Layout {
+  false | _         => Layout { under_stage: [:care_label], above_trees: [:scores] }
+  true  | :own_game => Layout { below_trees: [:care_label, :scores] }
+  true  | :rescue   => Layout { below_trees: [:scores, :care_label] }
+}
+
 view Page() {
+  live layout = layout_for(@is_narrow, showing.mode)
+
   <div class="page light" on.keydown={keys.press(event)}>
     <SockDefinitions/>
     <Masthead/>
     <main>
       <div class="column">
-        if rescuing.is_open {
-          <DamageNotice/>
-        } else if session.is_save_damaged {
-          <div class="alert warning" role="alert">
-            "Your saved game couldn't be read. If you play on, this game takes its place."
-          </div>
+        match showing.mode {
+          :own_game => <DamagedGameNotice/>
+          :rescue => <DamagedRescuesNotice/>
         }
         <section class="patch playroom" aria-label="The laundry room">
           <p class="clock">{caption()}</p>
           <Stage/>
           <Controls
-            is_paused={ask_to_start_over.running or inquiry.is_open or rescuing.is_listing}
+            is_paused={masthead.is_asking_to_start_over or inquiry.is_open or rescuing.is_listing}
           />
         </section>
-        if not @is_narrow { <CareLabel/> }
+        <Panels panels={@layout.under_stage}/>
       </div>
       <div class="column">
-        // In one column the trees come straight after the controls. It's the other panels that
-        // move, and not by CSS, so that the trees keep their zoom and Tab goes in the order that's
-        // seen.
-        if not @is_narrow { <Scores/> }
+        <Panels panels={@layout.above_trees}/>
         <Mind key={rescuing.rescue?.name else "own"}/>
-        if @is_narrow {
-          if rescuing.is_open { <Scores/> }
-          <CareLabel/>
-          if not rescuing.is_open { <Scores/> }
-        }
+        <Panels panels={@layout.below_trees}/>
       </div>
     </main>
     if inquiry.diary_generation is some(generation) { <Diary generation={generation}/> }
@@ -90,32 +99,17 @@ view Page() {
   </div>
 }
 
-view Scores() {
-  if rescuing.current is some(attempt) { <Scoreboard attempt={attempt}/> } else { <Quilt/> }
-}
-
-view Masthead() {
-  <header class="masthead">
-    <hgroup>
-      <h1>"Your Pet's Pet"</h1>
-      <p>"Look after a sock. It's taking notes."</p>
-    </hgroup>
-    <div class="row">
-      if not rescuing.is_open { <PatienceSwitch/> }
-      <button class="ghost small" on.click={rescuing.open_list()}>
-        <Icon name={icons.life_buoy}/>"Rescues"
-      </button>
-      if rescuing.is_open {
-        <button class="ghost small" on.click={rescuing.open(none)}>
-          <Icon name={icons.arrow_left}/>"Back to my socks"
-        </button>
+view Panels(panels: [Panel]) {
+  for panel in panels {
+    match panel {
+      :care_label => <CareLabel/>
+      :scores => if rescuing.current is some(attempt) {
+        <Scoreboard attempt={attempt}/>
       } else {
-        <button class="ghost small" on.click={ask_to_start_over()}>
-          <Icon name={icons.rotate_ccw}/>"Start over"
-        </button>
+        <Quilt/>
       }
-    </div>
-  </header>
+    }
+  }
 }
 
 fn caption() -> Text {
@@ -127,19 +121,5 @@ fn time_of_day() -> Text {
   match session.current.phase {
     :bedtime | :pretending => "Make-believe"
     else => hour_names[session.current.hour]
-  }
-}
-
-action ask_to_start_over() {
-  skip if running
-
-  detail = "You'll be back to one sock, with no memories and no habits."
-  if await dialog.confirm(
-    "Put them all in the wash?",
-    detail: detail,
-    accept: "Wash them",
-    is_destructive: true,
-  ) {
-    session.start_over()
   }
 }

@@ -3,6 +3,7 @@ import fields
 import extra/data_table
 import ../rescuing
 import ../rules/rescues { Rescue }
+import ./notices { DamagedRescuesNotice }
 import ./popup { Popup }
 
 data Entry { rescue: Rescue, par: Int, best: Int? }
@@ -19,7 +20,7 @@ pub view RescueList() {
   live table = data_table.table(@entries, entry => entry.rescue.name, @columns)
 
   <Popup title="Rescues" is_narrow on.close={rescuing.close_list()}>
-    <DamageNotice/>
+    <DamagedRescuesNotice/>
     <p>"A sitter has muddled these families. Par is the fewest scenes that can put one right."</p>
     <data_table.Table table={@table} label="Families to rescue" cards={false}>
       view cell(entry, field) {
@@ -40,12 +41,4 @@ pub view RescueList() {
       }
     </data_table.Table>
   </Popup>
-}
-
-pub view DamageNotice() {
-  if rescuing.is_save_damaged {
-    <div class="alert warning" role="alert">
-      "Your saved rescues couldn't be read, so they've started afresh."
-    </div>
-  }
 }
