@@ -1,4 +1,5 @@
 @import "stet/look";
+@import "./cramped.css";
 
 @palette { color: #b8452f; gray: warm }
 
@@ -39,6 +40,11 @@ main { display: grid; grid-template-columns: minmax(0, 3fr) minmax(0, 2fr); gap:
   position: absolute; top: .6rem; left: .6rem; margin: 0; padding: .2rem .8rem; border-radius: 1rem;
   background: var(--ink); color: var(--paper); font-size: .85rem; font-weight: 700;
 }
+
+/* The game's quilt and a rescue's scoreboard take turns in one place, and so look alike. */
+:is(.quilt, .scoreboard) .goal { margin: -.4rem 0 .6rem; color: var(--muted-foreground); font-size: .9rem }
+:is(.quilt, .scoreboard) ul { display: grid; gap: 4px; margin: 0; padding: 0; list-style: none }
+:is(.quilt, .scoreboard) .score { font-weight: 700; font-variant-numeric: tabular-nums; text-align: end }
 
 /* app.stet has this width too, to put the panels in order. */
 @media (width < 62rem) {

@@ -40,12 +40,3 @@
   .cares button::before { content: none }
   .cares button { font-size: .72rem }
 }
-
-@media (width < 22.5rem) {
-  .prompt { flex-wrap: wrap; gap: .4rem 1rem }
-  .prompt hgroup { flex: 1 1 8rem }
-  .cares { display: flex; flex-wrap: wrap; row-gap: .5rem }
-  .cares button { flex: 1 0 30% }
-  .outcomes li { flex-wrap: wrap; justify-content: end; gap: .2rem .5rem; padding-block: .3rem }
-  .outcomes span { flex-basis: 6rem }
-}

@@ -4,7 +4,3 @@
 }
 .heirloom button { flex: none }
 q { font-family: var(--font-heading); font-style: italic }
-
-@media (width < 22.5rem) {
-  .heirloom { flex-wrap: wrap }
-}

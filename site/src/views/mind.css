@@ -3,7 +3,3 @@
 .readiness { display: flex; align-items: center; justify-content: space-between; gap: .5rem }
 .readiness button { flex: none }
 .fluff { max-width: 22rem; margin: 3.5rem auto; color: var(--muted-foreground); text-align: center }
-
-@media (width < 22.5rem) {
-  .readiness, .mind :global([role="tablist"]) { flex-wrap: wrap; row-gap: .2rem }
-}

@@ -1,9 +1,6 @@
-.goal { margin: -.4rem 0 .6rem; color: var(--muted-foreground); font-size: .9rem }
-ul { display: grid; gap: 4px; margin: 0; padding: 0; list-style: none }
 li { display: grid; grid-template-columns: 7.4rem repeat(6, minmax(0, 1fr)) 1.8rem; align-items: center; gap: 4px; margin: 0 }
 .pair { font-size: .87rem; line-height: 1.2 }
 .pair > * { white-space: nowrap }
-.score { font-weight: 700; font-variant-numeric: tabular-nums; text-align: end }
 
 .square { display: block; height: 2.15rem; min-height: 0; padding: 0; border-radius: .4rem; --prop-size: 1.5rem }
 button.square:hover { filter: brightness(.93); cursor: pointer }
@@ -19,10 +16,3 @@ button.square:hover { filter: brightness(.93); cursor: pointer }
   background: var(--missed); color: #fff;
 }
 .cross :global(svg) { width: 12px; height: 12px; stroke-width: 3.5 }
-
-@media (width < 22.5rem) {
-  li { grid-template-columns: repeat(6, minmax(0, 1fr)); gap: 2px }
-  .pair { grid-area: 1 / 1 / auto / 6 }
-  .score { grid-area: 1 / 6; justify-self: end }
-  .square { --prop-size: min(1.5rem, 10vw) }
-}

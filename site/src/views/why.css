@@ -25,8 +25,3 @@ h3 { display: inline; margin-right: .6rem; font-size: .95rem }
   .strip li > :global(svg) { grid-row: span 4 }
   .strip li + li::before { content: "because ↓"; inset: -1.4rem 0 auto; width: auto }
 }
-
-@media (width < 22.5rem) {
-  .strip li { grid-template-columns: minmax(0, 1fr) }
-  .strip li > :global(svg) { grid-row: auto }
-}
