@@ -11,8 +11,8 @@ import ./saving/tab_copy { tab_copy }
 
 live save = tab_copy(:rescues, RescueSave(), on.outside_change: follow_save())
 
-pub live logbook: Logbook = @save.value.logbook
-pub live is_save_damaged = @save.is_damaged
+pub live logbook: Logbook = @save.held.value.logbook
+pub live is_save_damaged = @save.held.is_damaged
 
 // What this tab has open. With no rescue, that's the player's own game. The list covers either.
 data Place { rescue: Rescue? = none, is_listing: Bool = false }

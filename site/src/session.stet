@@ -7,8 +7,8 @@ import ./saving/tab_copy { tab_copy }
 
 live save = tab_copy(:game, GameSave(), on.outside_change: follow_save())
 
-pub live current: Game = @save.value.game
-pub live is_save_damaged = @save.is_damaged
+pub live current: Game = @save.held.value.game
+pub live is_save_damaged = @save.held.is_damaged
 
 // Whether the latest move was made on this page, and not before a reload or in another tab.
 pub var is_player_here = false
@@ -28,7 +28,7 @@ pub fn play(move: Move, is_too_slow: Bool = false) {
 // If this tab was behind, it's only brought up to date. The move may be meant for a moment that's
 // over, and mustn't teach anything about this one.
 fn record(move: Move) -> Bool {
-  seen = @save.value.moves
+  seen = @save.held.value.moves
   @save.record(latest => latest.add(move, seen))
 }
 

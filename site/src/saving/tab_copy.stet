@@ -13,7 +13,7 @@ pub trait Contents {
 }
 
 // `value` includes any play that there was no room to save.
-data Held<T> { value: T, is_damaged: Bool }
+pub data Held<T> { value: T, is_damaged: Bool }
 
 // A tab that opens on a damaged save falls back on the first release's, if that can be read.
 fn open<T: Contents>(shelf: Shelf, take value: T, text: Text?) -> Held<T> {
@@ -26,10 +26,9 @@ fn open<T: Contents>(shelf: Shelf, take value: T, text: Text?) -> Held<T> {
 pub helper tab_copy<T: Contents + Copy + Owned>(shelf: Shelf, fresh: T, on.outside_change) {
   // What was saved when this tab last read or wrote it.
   var known_text: Text? = read_text(shelf)
-  var held: Held<T> = open(shelf, fresh, @known_text)
 
-  pub live value: T = @held.value
-  pub live is_damaged = @held.is_damaged
+  // Readers go straight to this, since a live value in between would copy the game at each move.
+  pub var held: Held<T> = open(shelf, fresh, @known_text)
 
   live other_tabs = storage.watch(shelf.key, on.outside_change: catch_up())
 
@@ -43,9 +42,9 @@ pub helper tab_copy<T: Contents + Copy + Owned>(shelf: Shelf, fresh: T, on.outsi
   // does a press count over damage that the player hadn't been told of.
   pub fn record(add: pure fn(edit T) -> Bool) -> Bool {
     if shelves.is_opening { return false }
-    was_told = @is_damaged
+    was_told = @held.is_damaged
     catch_up()
-    if (@is_damaged and not was_told) or not add(edit @held.value) { return false }
+    if (@held.is_damaged and not was_told) or not add(edit @held.value) { return false }
     write()
     true
   }
@@ -74,8 +73,8 @@ pub helper tab_copy<T: Contents + Copy + Owned>(shelf: Shelf, fresh: T, on.outsi
   }
 
   fn write() {
-    text = @value.encode()
-    if not write_text(shelf, text, replaces_damage: @is_damaged) { return }
+    text = @held.value.encode()
+    if not write_text(shelf, text, replaces_damage: @held.is_damaged) { return }
     @known_text = text
     @held.is_damaged = false
   }
